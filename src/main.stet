@@ -1,0 +1,46 @@
+// drills --listen HOST:PORT [--data DIR]
+//
+// Serves arithmetic items to pupils' tablets, and reports to teachers. README.md has the protocol.
+import cli
+import error
+import net
+import system
+import server/listener
+import server/state_machine
+import ./commands
+import ./queries
+import ./school { School }
+import ./talk { Engine }
+
+data Options is cli.Cli {
+  listen: net.Address,  // where tablets and teachers connect
+  data: cli.File?,      // the folder that holds ratings and history (data by default)
+}
+
+fn serve(address: net.Address) {
+  has_listened = listener.serve(
+    address.host,
+    address.port,
+    talk.options,
+    port => Console.line("listening on {address.line_with_port(port)}"),
+    connection => talk.handle_connection(edit connection),
+    talk.send_goodbye,
+  )
+  if not has_listened { fail error.other("couldn't listen") }
+}
+
+fn main() {
+  system.private_file_modes()  // so that this machine's other users can't read what it saves
+  options = cli.read<Options>("drills")
+  folder: Path = options.data?.path() else "data"
+  with Engine = state_machine.new() {
+    state_machine.run(
+      Engine,
+      folder,
+      School.new,
+      execute: commands.run,
+      look_up: queries.run,
+      serve: () => serve(options.listen),
+    )
+  }
+}

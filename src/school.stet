@@ -1,0 +1,25 @@
+// All that the server saves, and the ways in which it can change.
+import bytes { Bytes }
+import ./refusal { Refusal }
+
+const max_pupils = 10_000
+
+pub type Name = Text where is_name(it)
+
+fn is_name(text: Str) -> Bool {
+  1 <= text.size <= 32 and text.bytes.all(c => c is 'a'..='z' | '0'..='9' | '-' | '_' | '.')
+}
+
+pub data Pupil {}
+
+pub type School { pub readonly pupils: Map<Name, Pupil> = Map() }
+
+pub School is Bytes
+
+pub fn School.new() -> School { School {} }
+
+pub fn School.enroll(edit self, name: Name) {
+  if @pupils.has(name) { fail Refusal.exists }
+  if @pupils.size >= max_pupils { fail Refusal.full }
+  @pupils[name] = Pupil {}
+}
