@@ -1,12 +1,14 @@
 // drills --listen HOST:PORT [--data DIR]
 //
 // Serves arithmetic items to pupils' tablets, and reports to teachers. README.md has the protocol.
+// Their tokens are in TABLET_TOKENS and TEACHER_TOKENS.
 import cli
 import error
 import net
 import system
 import server/listener
 import server/state_machine
+import ./access
 import ./commands
 import ./queries
 import ./school { School }
@@ -17,13 +19,13 @@ data Options is cli.Cli {
   data: cli.File?,      // the folder that holds ratings and history (data by default)
 }
 
-fn serve(address: net.Address) {
+fn serve(address: net.Address, tokens: access.Tokens) {
   has_listened = listener.serve(
     address.host,
     address.port,
     talk.options,
     port => Console.line("listening on {address.line_with_port(port)}"),
-    connection => talk.handle_connection(edit connection),
+    connection => talk.handle_connection(edit connection, tokens),
     talk.send_goodbye,
   )
   if not has_listened { fail error.other("couldn't listen") }
@@ -32,6 +34,7 @@ fn serve(address: net.Address) {
 fn main() {
   system.private_file_modes()  // so that this machine's other users can't read what it saves
   options = cli.read<Options>("drills")
+  tokens = access.tokens_from_env()
   folder: Path = options.data?.path() else "data"
   with Engine = state_machine.new() {
     state_machine.run(
@@ -40,7 +43,7 @@ fn main() {
       School.new,
       execute: commands.run,
       look_up: queries.run,
-      serve: () => serve(options.listen),
+      serve: () => serve(options.listen, tokens),
     )
   }
 }

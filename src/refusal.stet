@@ -2,5 +2,7 @@
 pub type Refusal =
   | unknown  // There's no such request.
   | bad      // An argument is missing, extra or malformed.
+  | token    // The connection didn't begin with a valid sign-in.
+  | denied   // Only a teacher may ask that.
   | exists   // A pupil already has that name.
   | full     // The school has as many pupils as it can hold.

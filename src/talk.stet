@@ -3,6 +3,7 @@ import error
 import net
 import server/listener
 import server/state_machine
+import ./access { Role }
 import ./commands { Command }
 import ./protocol
 import ./queries { Query }
@@ -12,17 +13,24 @@ import ./school { School }
 pub shared port Engine = state_machine.Machine<School, Command, Query, Text, Refusal, Text>
 
 const max_line_size = 256
+const signed_in_idle_timeout = 1h  // A tablet may lie idle for most of a lesson.
 
 pub const options: listener.Options = listener.Options {
+  idle_timeout: 10s,  // This is the time that a client has to sign in.
   request_read_timeout: 30s,
   shutdown_timeout: 4s,
 }
 
-pub fn handle_connection(edit connection: listener.Connection) {
+pub fn handle_connection(edit connection: listener.Connection, tokens: access.Tokens) {
+  first_line = read_request(edit connection)
+  role = access.sign_in(connection.socket, first_line, tokens)
+    else return connection.send("ERR {Refusal.token.name}\n")
+  connection.idle_timeout = signed_in_idle_timeout
+  connection.send("OK\n")
+
   loop {
-    connection.mark_idle()  // A shutdown doesn't wait for a connection that is between requests.
-    line = connection.read_line(max_line_size)
-    reply = respond(line) catch e {
+    line = read_request(edit connection)
+    reply = respond(role, line) catch e {
       match e {
         // The client may be speaking another protocol, so its later lines mustn't be run.
         Refusal(:unknown) => return connection.send("ERR unknown\n")
@@ -38,8 +46,15 @@ pub fn handle_connection(edit connection: listener.Connection) {
   }
 }
 
-fn respond(line: [u8]) -> Text {
-  match protocol.parse(line) {
+fn read_request(edit connection: listener.Connection) -> List<u8> {
+  connection.mark_idle()  // A shutdown doesn't wait for a connection that is between requests.
+  connection.read_line(max_line_size)
+}
+
+fn respond(role: Role, line: [u8]) -> Text {
+  request = protocol.parse(line)
+  if not role.may_send(request) { fail Refusal.denied }
+  match request {
     :command(command) => state_machine.execute(Engine, command)
     :query(query) => state_machine.look_up(Engine, query)
   }
