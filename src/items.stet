@@ -1,0 +1,150 @@
+// The types of item, and how an item of each is generated. In the code, a type is a Kind.
+must not panic
+
+import bytes { Bytes }
+import random
+
+pub table Operation | sign: Str {
+  add               | "+"
+  subtract          | "-"
+  multiply          | "x"
+  divide            | "/"
+}
+
+pub type Operand = Int where 1 <= it <= 999
+
+// The smallest and the largest that a number may be.
+pub type Bounds = (Int, Int)
+
+// Whether an item has to need carrying, or in a subtraction, borrowing.
+pub type Regrouping = needed | absent | either
+
+// These go from the easiest to the hardest.
+pub table Kind | operation: Operation | lefts: Bounds | rights: Bounds | answers: Bounds
+    | regrouping: Regrouping {
+  add_to_10            | :add      | (1, 9)     | (1, 9)     | (2, 10)     | :either
+  subtract_to_10       | :subtract | (1, 10)    | (1, 9)     | (0, 9)      | :either
+  add_to_20            | :add      | (2, 19)    | (1, 9)     | (11, 20)    | :either
+  subtract_to_20       | :subtract | (11, 20)   | (1, 9)     | (2, 19)     | :either
+  add_2_digit          | :add      | (10, 89)   | (10, 89)   | (20, 99)    | :absent
+  subtract_2_digit     | :subtract | (20, 99)   | (10, 89)   | (1, 89)     | :absent
+  tables_to_5          | :multiply | (1, 12)    | (2, 5)     | (2, 60)     | :either
+  add_carrying         | :add      | (10, 99)   | (10, 99)   | (30, 198)   | :needed
+  subtract_borrowing   | :subtract | (20, 99)   | (10, 89)   | (1, 79)     | :needed
+  tables_to_12         | :multiply | (1, 12)    | (6, 12)    | (6, 144)    | :either
+  division_facts       | :divide   | (2, 144)   | (2, 12)    | (1, 12)     | :either
+  add_3_digit          | :add      | (100, 899) | (100, 899) | (210, 999)  | :needed
+  subtract_3_digit     | :subtract | (110, 999) | (100, 899) | (1, 889)    | :needed
+  short_multiplication | :multiply | (13, 199)  | (2, 9)     | (26, 1791)  | :either
+  short_division       | :divide   | (26, 999)  | (2, 9)     | (13, 499)   | :either
+  long_multiplication  | :multiply | (13, 99)   | (13, 99)   | (169, 9801) | :either
+}
+
+// What a pupil sees. Two items are the same if their questions are.
+pub data Question { left: Operand, operation: Operation, right: Operand }
+
+pub Question is Shown {
+  fn text(self) -> Text { "{@left} {@operation.sign} {@right}" }
+}
+
+pub type Item { pub readonly kind: Kind, pub readonly question: Question, pub readonly answer: Int }
+  // The answer is correct. A division leaves no remainder.
+  claim match @question.operation {
+    :add => @answer == @question.left + @question.right
+    :subtract => @answer == @question.left - @question.right
+    :multiply => @answer == @question.left * @question.right
+    :divide => 0 <= @answer <= @question.left and @answer * @question.right == @question.left
+  }
+  // The item stays within its type's bounds.
+  claim @question.operation == @kind.operation
+  claim @kind.lefts.0 <= @question.left <= @kind.lefts.1
+  claim @kind.rights.0 <= @question.right <= @kind.rights.1
+  claim @kind.answers.0 <= @answer <= @kind.answers.1
+
+pub Item is Bytes
+
+// Returns the item with these numbers, or none if it isn't one of this kind's.
+pub fn Item.of(kind: Kind, left: Int, right: Int) -> Item? {
+  // No pupil ever meets a negative answer, whatever the type.
+  claim if result is some(item) { item.kind == kind and item.answer >= 0 }
+
+  if not is_within(left, kind.lefts) or not is_within(right, kind.rights) { return none }
+  question = Question {
+    left: try Operand.of(left),
+    operation: kind.operation,
+    right: try Operand.of(right),
+  }
+
+  answer = try question.solve()
+  if not is_within(answer, kind.answers) or not question.meets(kind.regrouping) { return none }
+  Item { kind, question, answer }
+}
+
+// No question belongs to two types, so each has just one rating and one cooldown window.
+pub proof fn kinds_do_not_overlap(a: Kind, b: Kind, left: Int, right: Int) {
+  require a != b and a.operation == b.operation
+
+  claim Item.of(a, left, right) is none or Item.of(b, left, right) is none
+}
+
+fn is_within(number: Int, bounds: Bounds) -> Bool { bounds.0 <= number <= bounds.1 }
+
+// Returns none for a division that leaves a remainder.
+fn Question.solve(self) -> Int? {
+  match @operation {
+    :add => @left + @right
+    :subtract => @left - @right
+    :multiply => @left * @right
+    :divide => if @left % @right == 0 { @left / @right } else { none }
+  }
+}
+
+fn Question.meets(self, regrouping: Regrouping) -> Bool {
+  match regrouping {
+    :needed => @regroups_at(10) or @regroups_at(100)
+    :absent => not (@regroups_at(10) or @regroups_at(100))
+    :either => true
+  }
+}
+
+// Whether there's a carry into the tens or the hundreds, or a borrow from them.
+fn Question.regroups_at(self, place: Operand) -> Bool {
+  match @operation {
+    :add => @left % place + @right % place >= place
+    :subtract => @left % place < @right % place
+    :multiply | :divide => false
+  }
+}
+
+// The large kinds have too many items to list for each request, but a few guesses find one.
+const guesses = 200
+
+// Returns one of the kind's items whose question is allowed, each being equally likely.
+pub fn draw(
+  kind: Kind,
+  edit rng: random.Rng,
+  is_allowed: pure fn(Question) -> Bool uses nothing,
+) -> Item? {
+  claim if result is some(item) { item.kind == kind and is_allowed(item.question) }
+
+  for _ in 0..guesses {
+    left = rng.between(kind.lefts.0, kind.lefts.1)
+    right = rng.between(kind.rights.0, kind.rights.1)
+    if Item.of(kind, left, right) is some(item) and is_allowed(item.question) { return item }
+  }
+
+  rng.choice(kind.items().filter(item => is_allowed(item.question)))
+}
+
+pub fn Kind.items(self) -> List<Item> {
+  claim every item in result { item.kind == self }
+
+  var items = List<Item>()
+  for left in @lefts.0..=@lefts.1 {
+    for right in @rights.0..=@rights.1 {
+      if Item.of(self, left, right) is some(item) { items.push(item) }
+    }
+  }
+
+  items
+}
