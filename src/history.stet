@@ -1,0 +1,54 @@
+// The items that one pupil has been served lately, and the rule against repeating them.
+must not panic
+
+import bytes { Bytes }
+import random
+import ./items { Item, Kind, Question }
+
+// A quota, so that no tablet can fill the server's memory.
+const max_cooling = 1000
+
+// A type with few items has a short window, or a pupil would soon run out of them.
+pub table cooldown(kind: Kind) -> Duration {
+  :add_to_10 or :subtract_to_10 or :tables_to_5                             => 5m
+  :add_to_20 or :subtract_to_20 or :tables_to_12 or :division_facts         => 10m
+  :add_2_digit or :subtract_2_digit or :add_carrying or :subtract_borrowing => 24h
+  :add_3_digit or :subtract_3_digit                                         => 24h
+  :short_multiplication or :short_division or :long_multiplication          => 24h
+}
+
+// For each question, the time at which its window ends.
+pub type History { pub readonly cooling_until: Map<Question, Moment> = Map() }
+
+pub History is Bytes
+
+pub fn History.new() -> History { History {} }
+
+pub spec fn History.is_cooling(self, question: Question, now: Moment) -> Bool {
+  @cooling_until.get(question) is some(until) and now < until
+}
+
+// Every window of `earlier` that's still open is kept as it was.
+pub spec fn History.remembers(self, earlier: History, now: Moment) -> Bool {
+  every question, until in earlier.cooling_until {
+    until <= now or @cooling_until.get(question) == until
+  }
+}
+
+// Draws an item that isn't cooling down, and starts its window. Returns none if the kind has no
+// such item, or if the quota is used up.
+pub fn History.serve(edit self, kind: Kind, now: Moment, edit rng: random.Rng) -> Item? {
+  claim if result is some(item) {
+    item.kind == kind
+      and not (old self).is_cooling(item.question, now)
+      and @cooling_until.get(item.question) == now + cooldown(kind)
+  }
+
+  claim @remembers(old self, now)
+
+  @cooling_until.retain((_, until) => now < until)
+  if @cooling_until.size >= max_cooling { return none }
+  item = try items.draw(kind, edit rng, question => not @cooling_until.has(question))
+  @cooling_until[item.question] = now + cooldown(kind)
+  item
+}
