@@ -1,0 +1,67 @@
+// Elo ratings. An answer is a game between a pupil and a type of item.
+must not panic
+
+import ./items { Kind }
+
+const max_rating = 4000
+
+pub type Rating = Int where 0 <= it <= max_rating
+
+// Points are only ever traded, so pupils' ratings stay near this on average, and the types' ratings
+// settle around them. It's in the middle of the range to leave them room on both sides.
+pub const first_pupil_rating: Rating = 2000
+
+// A first guess at a type's difficulty, which answers then correct.
+pub fn first_kind_rating(kind: Kind) -> Rating { 1500 + 100 * Int(kind) }
+
+// The most points that one answer can move, which Elo calls K.
+pub type Stake = Int where 1 <= it <= 100
+
+// The first answers count for more, so that a pupil soon reaches their level.
+pub fn stake(earlier_answers: Int) -> Stake {
+  if earlier_answers < 20 { 96 } else { 24 }
+}
+
+type PerMille = Int where 0 <= it <= 1000
+
+// The favorite's chance of winning, for each size of lead. It's worked out when the program is
+// built, so that ratings need only whole numbers as it runs.
+const favorite_chances: List<PerMille> =
+  List.filled_by(max_rating + 1, lead => elo_curve(lead) else panic("a chance is between 0 and 1"))
+
+fn elo_curve(lead: Int) -> PerMille? {
+  chance = 1.0 / (1.0 + F64(10).pow(F64(lead) / -400.0))
+  PerMille.of(try (chance * 1000.0).round().to_int())
+}
+
+fn chance_of_right(pupil: Rating, kind: Rating) -> PerMille {
+  if pupil >= kind { favorite_chances[pupil - kind] } else { 1000 - favorite_chances[kind - pupil] }
+}
+
+// The points that an answer wins or loses for the pupil, short of taking them out of range.
+pub fn points(pupil: Rating, kind: Rating, is_right: Bool, stake: Stake) -> Int {
+  claim if is_right { 0 <= result <= stake } else { -stake <= result <= 0 }
+  claim 0 <= pupil + result <= max_rating
+
+  chance = chance_of_right(pupil, kind)
+  if is_right {
+    min(share(stake, 1000 - chance), max_rating - pupil)
+  } else {
+    -min(share(stake, chance), pupil)
+  }
+}
+
+// Rounds to the nearest point.
+fn share(stake: Stake, part: PerMille) -> Int { (stake * part + 500) / 1000 }
+
+// Moves points between a pupil and a type, and returns the pupil's change. Near the end of either
+// one's range, both changes are cut short, so that they still add to zero.
+pub fn trade(edit pupil: Rating, edit kind: Rating, is_right: Bool, stake: Stake) -> Int {
+  claim pupil == old pupil + result and kind == old kind - result
+  claim if is_right { 0 <= result <= stake } else { -stake <= result <= 0 }
+
+  change = points(pupil, kind, is_right, stake).clamp(kind - max_rating, kind)
+  pupil += change
+  kind -= change
+  change
+}
