@@ -1,6 +1,7 @@
 // Elo ratings. An answer is a game between a pupil and a type of item.
 must not panic
 
+import bytes { Bytes }
 import ./items { Kind }
 
 const max_rating = 4000
@@ -12,7 +13,7 @@ pub type Rating = Int where 0 <= it <= max_rating
 pub const first_pupil_rating: Rating = 2000
 
 // A first guess at a type's difficulty, which answers then correct.
-pub fn first_kind_rating(kind: Kind) -> Rating { 1500 + 100 * Int(kind) }
+fn first_kind_rating(kind: Kind) -> Rating { 1500 + 100 * Int(kind) }
 
 // The most points that one answer can move, which Elo calls K.
 pub type Stake = Int where 1 <= it <= 100
@@ -56,7 +57,7 @@ fn share(stake: Stake, part: PerMille) -> Int { (stake * part + 500) / 1000 }
 
 // Moves points between a pupil and a type, and returns the pupil's change. Near the end of either
 // one's range, both changes are cut short, so that they still add to zero.
-pub fn trade(edit pupil: Rating, edit kind: Rating, is_right: Bool, stake: Stake) -> Int {
+fn trade(edit pupil: Rating, edit kind: Rating, is_right: Bool, stake: Stake) -> Int {
   claim pupil == old pupil + result and kind == old kind - result
   claim if is_right { 0 <= result <= stake } else { -stake <= result <= 0 }
 
@@ -64,4 +65,30 @@ pub fn trade(edit pupil: Rating, edit kind: Rating, is_right: Bool, stake: Stake
   pupil += change
   kind -= change
   change
+}
+
+// Every type's rating. A type is only stored once it has been answered.
+pub type KindRatings { answered: Map<Kind, Rating> = Map() }
+
+pub KindRatings is Bytes
+
+pub fn KindRatings.new() -> KindRatings { KindRatings {} }
+
+pub fn KindRatings.of(self, kind: Kind) -> Rating {
+  @answered.get(kind) else first_kind_rating(kind)
+}
+
+// Returns the pupil's change.
+pub fn KindRatings.trade(
+  edit self,
+  kind: Kind,
+  edit pupil: Rating,
+  is_right: Bool,
+  stake: Stake,
+) -> Int {
+  claim pupil == old pupil + result and @of(kind) == old @of(kind) - result
+  claim every other: Kind { other == kind or @of(other) == (old self).of(other) }
+
+  edit rating = @answered.get_or_insert(kind, first_kind_rating(kind))
+  trade(edit pupil, edit rating, is_right, stake)
 }
