@@ -2,8 +2,9 @@
 import bytes { Bytes }
 import ./refusal { Refusal }
 import ./school { Name, School }
+import ./school_clock { Reading }
 
-pub type Command = enroll(name: Name)
+pub type Command = enroll(name: Name) | next(name: Name, reading: Reading, seed: Int)
 
 pub Command is Bytes
 
@@ -13,6 +14,10 @@ pub fn run(edit school: School, command: Command) -> Text fails Refusal {
     :enroll(name) => {
       school.enroll(name)
       "OK"
+    }
+    :next(name, reading, seed) => {
+      served = school.serve(name, reading, seed)
+      "OK {served.number} {served.item.kind.name} {served.item.question}"
     }
   }
 }

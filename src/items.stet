@@ -43,6 +43,8 @@ pub table Kind | operation: Operation | lefts: Bounds | rights: Bounds | answers
 // What a pupil sees. Two items are the same if their questions are.
 pub data Question { left: Operand, operation: Operation, right: Operand }
 
+pub Question is Bytes
+
 pub Question is Shown {
   fn text(self) -> Text { "{@left} {@operation.sign} {@right}" }
 }

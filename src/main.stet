@@ -12,6 +12,7 @@ import ./access
 import ./commands
 import ./queries
 import ./school { School }
+import ./school_clock { Stopwatch }
 import ./talk { Engine }
 
 data Options is cli.Cli {
@@ -20,12 +21,13 @@ data Options is cli.Cli {
 }
 
 fn serve(address: net.Address, tokens: access.Tokens) {
+  stopwatch = Stopwatch.start()
   has_listened = listener.serve(
     address.host,
     address.port,
     talk.options,
     port => Console.line("listening on {address.line_with_port(port)}"),
-    connection => talk.handle_connection(edit connection, tokens),
+    connection => talk.handle_connection(edit connection, tokens, stopwatch),
     talk.send_goodbye,
   )
   if not has_listened { fail error.other("couldn't listen") }

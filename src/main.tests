@@ -1,6 +1,9 @@
 // These tests run the real main on a simulated network, disk and clock.
 import tasks
-import server/scenarios { checkpoint, power_loss, send_sigterm, start, wait, write_bytes }
+import server/scenarios {
+  checkpoint, close, kill, move_clock, power_loss, send_sigterm, start, wait, write_bytes,
+  write_bytes_until,
+}
 
 with scenarios
 
@@ -28,6 +31,37 @@ fn send(connection: Str, request: Str) -> Text {
 
 fn sign_in_teacher(connection: Str) { expect send(connection, "TEACHER {teacher_token}") == "OK" }
 fn sign_in_tablet(connection: Str) { expect send(connection, "TABLET {tablet_token}") == "OK" }
+
+// Replaces the connections "teacher" and "tablet", which a restart may have broken.
+fn reconnect() {
+  for connection in ["teacher", "tablet"] { close(connection) }
+
+  sign_in_teacher("teacher")
+  sign_in_tablet("tablet")
+}
+
+// Runs a scene in which ann is enrolled.
+fn with_ann(scene: fn()) {
+  with_server(() => {
+    sign_in_teacher("teacher")
+    sign_in_tablet("tablet")
+    expect send("teacher", "ENROLL ann") == "OK"
+    scene()
+  })
+}
+
+// A new pupil suits add_to_20 and subtract_to_20, which have 180 items and a window of ten minutes,
+// and add_2_digit. Asks for 400 items, which is enough to use up the first two, and returns those.
+fn small_items(name: Str) -> List<Text> {
+  requests = "NEXT {name}\n".repeat(400)
+  reply =
+    write_bytes_until("tablet", requests, 60s, reply => reply.bytes().count(b => b == '\n') == 400)
+  text = reply.bytes().utf8_lossy()
+  expect text.lines().size == 400 and text.lines().all(line => line.starts_with("OK "))
+  text.lines()
+    .filter(line => line.contains("_to_20"))
+    .map(line => line.words().list()[3..].join(" "))
+}
 
 test "enrolled pupils are listed by name, and survive a power failure" {
   with_server(() => {
@@ -113,5 +147,55 @@ test "the server won't start if a tablet's token is also a teacher's" {
     since = checkpoint()
     start(["TABLET_TOKENS=room-1:{teacher_token}"])
     expect since.exit_codes() == [2]
+  })
+}
+
+test "items are numbered, and are only served to a pupil who is enrolled" {
+  with_ann(() => {
+    for number in 1..=3 {
+      expect send("tablet", "NEXT ann").starts_with("OK {number} ")
+    }
+
+    expect send("tablet", "NEXT bo") == "ERR missing"
+    expect send("tablet", "NEXT") == "ERR bad"
+  })
+}
+
+type Upset = shutdown | kill | power_failure | date_forward | start_on_earlier_date
+
+test "no upset brings an item back before its window ends, or keeps it away after" {
+  with_ann(() => {
+    served = small_items("ann")
+    expect served.size == 180 and Set.of(served).size == 180
+
+    upset = each(Upset.all)
+    match upset {
+      :shutdown => send_sigterm()
+      :kill => kill()
+      :power_failure => power_loss()
+      :date_forward => move_clock(48h)
+      :start_on_earlier_date => {
+        send_sigterm()
+        move_clock(-48h)
+      }
+    }
+
+    if upset is not :date_forward { start([]) }
+    reconnect()
+    wait(9m, jumps: 2)
+    for _ in 0..20 { expect send("tablet", "NEXT ann").contains("add_2_digit") }
+
+    wait(1m, jumps: 2)
+    expect Set.of(small_items("ann")) == Set.of(served)
+  })
+}
+
+test "two tablets that ask for one pupil at once get different items" {
+  with_ann(() => {
+    sign_in_tablet("other")
+    replies =
+      simulate(only: [], () => tasks.map(["tablet", "other"], name => send(name, "NEXT ann")))
+    words = replies.sorted().map(reply => reply.words().map(word => "{word}"))
+    expect words[0][1] == "1" and words[1][1] == "2" and words[0][2..] != words[1][2..]
   })
 }

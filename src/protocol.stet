@@ -3,15 +3,18 @@ import ./commands { Command }
 import ./queries { Query }
 import ./refusal { Refusal }
 import ./school { Name }
+import ./school_clock { Reading }
 
 pub type Request = command(Command) | query(Query)
 
-pub fn parse(line: [u8]) -> Request {
+// A command can't read a clock or draw a random number as it runs, so it carries what it needs.
+pub fn parse(line: [u8], reading: Reading, seed: Int) -> Request {
   text = line.utf8() else fail Refusal.unknown
   match text.words().list()[..] {
+    ["NEXT", name] => :command(:next(parse_name(name), reading, seed))
     ["ENROLL", name] => :command(:enroll(parse_name(name)))
     ["PUPILS"] => :query(:pupils)
-    ["ENROLL" | "PUPILS", ..] => fail Refusal.bad
+    ["NEXT" | "ENROLL" | "PUPILS", ..] => fail Refusal.bad
     else => fail Refusal.unknown
   }
 }

@@ -4,5 +4,7 @@ pub type Refusal =
   | bad      // An argument is missing, extra or malformed.
   | token    // The connection didn't begin with a valid sign-in.
   | denied   // Only a teacher may ask that.
+  | missing  // No pupil has that name.
+  | wait     // Every item that suits the pupil is cooling down.
   | exists   // A pupil already has that name.
   | full     // The school has as many pupils as it can hold.

@@ -9,6 +9,7 @@ import ./protocol
 import ./queries { Query }
 import ./refusal { Refusal }
 import ./school { School }
+import ./school_clock { Stopwatch }
 
 pub shared port Engine = state_machine.Machine<School, Command, Query, Text, Refusal, Text>
 
@@ -21,7 +22,11 @@ pub const options: listener.Options = listener.Options {
   shutdown_timeout: 4s,
 }
 
-pub fn handle_connection(edit connection: listener.Connection, tokens: access.Tokens) {
+pub fn handle_connection(
+  edit connection: listener.Connection,
+  tokens: access.Tokens,
+  stopwatch: Stopwatch,
+) {
   first_line = read_request(edit connection)
   role = access.sign_in(connection.socket, first_line, tokens)
     else return connection.send("ERR {Refusal.token.name}\n")
@@ -30,7 +35,7 @@ pub fn handle_connection(edit connection: listener.Connection, tokens: access.To
 
   loop {
     line = read_request(edit connection)
-    reply = respond(role, line) catch e {
+    reply = respond(role, line, stopwatch) catch e {
       match e {
         // The client may be speaking another protocol, so its later lines mustn't be run.
         Refusal(:unknown) => return connection.send("ERR unknown\n")
@@ -51,8 +56,8 @@ fn read_request(edit connection: listener.Connection) -> List<u8> {
   connection.read_line(max_line_size)
 }
 
-fn respond(role: Role, line: [u8]) -> Text {
-  request = protocol.parse(line)
+fn respond(role: Role, line: [u8], stopwatch: Stopwatch) -> Text {
+  request = protocol.parse(line, stopwatch.reading(), Random.below(Int.max_value()))
   if not role.may_send(request) { fail Refusal.denied }
   match request {
     :command(command) => state_machine.execute(Engine, command)
