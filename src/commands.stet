@@ -4,7 +4,10 @@ import ./refusal { Refusal }
 import ./school { Name, School }
 import ./school_clock { Reading }
 
-pub type Command = enroll(name: Name) | next(name: Name, reading: Reading, seed: Int)
+pub type Command =
+  | enroll(name: Name)
+  | next(name: Name, reading: Reading, seed: Int)
+  | answer(name: Name, number: Int, given: Int)
 
 pub Command is Bytes
 
@@ -18,6 +21,11 @@ pub fn run(edit school: School, command: Command) -> Text fails Refusal {
     :next(name, reading, seed) => {
       served = school.serve(name, reading, seed)
       "OK {served.number} {served.item.kind.name} {served.item.question}"
+    }
+    :answer(name, number, given) => {
+      mark = school.answer(name, number, given)
+      verdict = if mark.is_right { "right" } else { "wrong" }
+      "OK {verdict} {mark.item.answer} {mark.change} {mark.rating}"
     }
   }
 }

@@ -1,9 +1,11 @@
 // These tests run the real main on a simulated network, disk and clock.
 import tasks
 import server/scenarios {
-  checkpoint, close, kill, move_clock, power_loss, send_sigterm, start, wait, write_bytes,
-  write_bytes_until,
+  checkpoint, close, kill, move_clock, power_loss, send_sigterm, set_disk_fault, start, wait,
+  write_bytes, write_bytes_until,
 }
+
+import ./test_pupil
 
 with scenarios
 
@@ -73,7 +75,7 @@ test "enrolled pupils are listed by name, and survive a power failure" {
     power_loss()
     start([])
     sign_in_teacher("after")
-    expect send("after", "PUPILS") == "OK 2\nann\nbo"
+    expect send("after", "PUPILS") == "OK 2\nann 2000\nbo 2000"
   })
 }
 
@@ -125,7 +127,9 @@ test "a connection that doesn't begin with the right token is closed" {
 test "a tablet can't make a teacher's requests" {
   with_server(() => {
     sign_in_tablet("tablet")
-    for request in ["ENROLL ann", "PUPILS"] { expect send("tablet", request) == "ERR denied" }
+    for request in ["ENROLL ann", "PUPILS", "TYPES"] {
+      expect send("tablet", request) == "ERR denied"
+    }
   })
 }
 
@@ -197,5 +201,93 @@ test "two tablets that ask for one pupil at once get different items" {
       simulate(only: [], () => tasks.map(["tablet", "other"], name => send(name, "NEXT ann")))
     words = replies.sorted().map(reply => reply.words().map(word => "{word}"))
     expect words[0][1] == "1" and words[1][1] == "2" and words[0][2..] != words[1][2..]
+  })
+}
+
+test "an answer is marked once, and only if it's for the pupil's last item" {
+  with_ann(() => {
+    expect send("tablet", "ANSWER ann 0 5") == "ERR stale"
+    dropped = test_pupil.read_item(send("tablet", "NEXT ann"))
+    item = test_pupil.read_item(send("tablet", "NEXT ann"))
+    expect send("tablet", "ANSWER ann 1 {dropped.answer}") == "ERR stale"
+    expect send("tablet", "ANSWER bo 2 {item.answer}") == "ERR missing"
+    for given in ["five", "1.5", "9".repeat(20), ""] {
+      expect send("tablet", "ANSWER ann 2 {given}") == "ERR bad"
+    }
+
+    expect send("tablet", "ANSWER ann 2 -1").starts_with("OK wrong {item.answer} -")
+    expect send("tablet", "ANSWER ann 2 {item.answer}") == "ERR stale"
+  })
+}
+
+fn total_of_ratings() -> Int {
+  ["PUPILS", "TYPES"].sum(request => test_pupil.ratings(send("teacher", request)).values().sum())
+}
+
+test "the pupil gains what the item's type loses" {
+  with_ann(() => {
+    total = total_of_ratings()
+    item = test_pupil.read_item(send("tablet", "NEXT ann"))
+    (change, kind_rating) = match item.kind[..] {
+      "add_to_20" => (14, 1686)
+      "subtract_to_20" => (23, 1777)
+      else => (35, 1865)
+    }
+
+    expect send("tablet", "ANSWER ann 1 {item.answer}")
+      == "OK right {item.answer} {change} {2000 + change}"
+    expect send("teacher", "PUPILS") == "OK 1\nann {2000 + change}"
+    expect test_pupil.ratings(send("teacher", "TYPES"))[item.kind] == kind_rating
+    expect total_of_ratings() == total
+  })
+}
+
+test "when two tablets answer one item at once, only one answer counts" {
+  with_ann(() => {
+    sign_in_tablet("other")
+    request = "ANSWER ann 1 {test_pupil.read_item(send("tablet", "NEXT ann")).answer}"
+    replies =
+      simulate(only: [], () => tasks.map(["tablet", "other"], name => send(name, request))).sorted()
+    expect replies[0] == "ERR stale" and replies[1].starts_with("OK right")
+  })
+}
+
+// This runs many times, with a crash, a power failure or a bad disk at each write in turn.
+test "whatever fails, an answer moves both ratings or neither, and a confirmed one is kept" {
+  with_ann(() => {
+    total = total_of_ratings()
+    request = "ANSWER ann 1 {test_pupil.read_item(send("tablet", "NEXT ann")).answer}"
+    reply = simulate(() => send("tablet", request))
+
+    reconnect()
+    expect total_of_ratings() == total
+    was_saved = send("teacher", "PUPILS") != "OK 1\nann 2000"
+    expect was_saved or not reply.starts_with("OK")
+    expect send("tablet", request).starts_with(if was_saved { "ERR stale" } else { "OK right" })
+  })
+}
+
+test "whatever fails, an item that reached the tablet can be answered" {
+  with_ann(() => {
+    reply = simulate(() => send("tablet", "NEXT ann"))
+
+    reconnect()
+    if reply.starts_with("OK") {
+      expect send("tablet", "ANSWER ann 1 {test_pupil.read_item(reply).answer}")
+        .starts_with("OK right")
+    }
+  })
+}
+
+test "while the disk is full no item is served, and teachers still get reports" {
+  with_ann(() => {
+    set_disk_fault(:full)
+    expect send("tablet", "NEXT ann") == "ERR down"
+    expect send("teacher", "PUPILS") == "OK 1\nann 2000"
+
+    set_disk_fault(:ok)
+    wait(10s)
+    reconnect()
+    expect send("tablet", "NEXT ann").starts_with("OK 1 ")
   })
 }

@@ -12,11 +12,16 @@ pub fn parse(line: [u8], reading: Reading, seed: Int) -> Request {
   text = line.utf8() else fail Refusal.unknown
   match text.words().list()[..] {
     ["NEXT", name] => :command(:next(parse_name(name), reading, seed))
+    ["ANSWER", name, number, given] =>
+      :command(:answer(parse_name(name), parse_number(number), parse_number(given)))
     ["ENROLL", name] => :command(:enroll(parse_name(name)))
     ["PUPILS"] => :query(:pupils)
-    ["NEXT" | "ENROLL" | "PUPILS", ..] => fail Refusal.bad
+    ["TYPES"] => :query(:kinds)
+    ["NEXT" | "ANSWER" | "ENROLL" | "PUPILS" | "TYPES", ..] => fail Refusal.bad
     else => fail Refusal.unknown
   }
 }
 
 fn parse_name(word: Str) -> Name { Name.of(word) else fail Refusal.bad }
+
+fn parse_number(word: Str) -> Int { word.to_int() else fail Refusal.bad }

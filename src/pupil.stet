@@ -12,8 +12,12 @@ import ./refusal { Refusal }
 // A pupil's items are numbered from 1, so that an answer can say which one it's for.
 pub data Served { number: Int, item: Item }
 
+// The result of an answer. `change` is the pupil's, and `rating` is their new one.
+pub data Mark { item: Item, is_right: Bool, change: Int, rating: Rating }
+
 pub type Pupil {
   pub readonly rating: Rating = ratings.first_pupil_rating,
+  pub readonly answered_count: Size = 0,
   pub readonly history: History = History.new(),
   pub readonly served_count: Size = 0,
   pub readonly open_item: Item? = none,  // The last item that was served, until it's answered.
@@ -36,4 +40,16 @@ pub fn Pupil.serve(edit self, kinds: KindRatings, now: Moment, seed: Int) -> Ser
   }
 
   fail Refusal.wait
+}
+
+// Marks an answer to the open item, and trades points with its type.
+pub fn Pupil.answer(edit self, edit kinds: KindRatings, number: Int, given: Int) -> Mark {
+  item = @open_item else fail Refusal.stale
+  if number != @served_count { fail Refusal.stale }
+
+  is_right = given == item.answer
+  change = kinds.trade(item.kind, edit @rating, is_right, ratings.stake(@answered_count))
+  @answered_count += 1
+  @open_item = none
+  Mark { item, is_right, change, rating: @rating }
 }

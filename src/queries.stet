@@ -1,11 +1,17 @@
 // The requests that only read, and the text of their replies.
+import ./history
+import ./items { Kind }
 import ./school { School }
 
-pub type Query = pupils
+pub type Query = pupils | kinds
 
 pub fn run(school: School, query: Query) -> Text {
   match query {
-    :pupils => listing(school.pupils.keys().sorted().map(name => "{name}"))
+    :pupils =>
+      listing(school.pupils.keys().sorted().map(name => "{name} {school.pupils[name].rating}"))
+    :kinds => listing(
+      Kind.all.map(kind => "{kind.name} {school.kinds.of(kind)} {history.cooldown(kind).seconds()}")
+    )
   }
 }
 

@@ -6,5 +6,6 @@ pub type Refusal =
   | denied   // Only a teacher may ask that.
   | missing  // No pupil has that name.
   | wait     // Every item that suits the pupil is cooling down.
+  | stale    // That item isn't the pupil's open one.
   | exists   // A pupil already has that name.
   | full     // The school has as many pupils as it can hold.

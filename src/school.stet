@@ -1,6 +1,6 @@
 // All that the server saves, and the ways in which it can change.
 import bytes { Bytes }
-import ./pupil { Pupil, Served }
+import ./pupil { Mark, Pupil, Served }
 import ./ratings { KindRatings }
 import ./refusal { Refusal }
 import ./school_clock { Reading, SchoolClock }
@@ -33,4 +33,9 @@ pub fn School.serve(edit self, name: Name, reading: Reading, seed: Int) -> Serve
   edit pupil = @pupils.get(name) else fail Refusal.missing
   @clock.advance(reading)
   pupil.serve(@kinds, @clock.now, seed)
+}
+
+pub fn School.answer(edit self, name: Name, number: Int, given: Int) -> Mark {
+  edit pupil = @pupils.get(name) else fail Refusal.missing
+  pupil.answer(edit @kinds, number, given)
 }
