@@ -127,7 +127,7 @@ test "a connection that doesn't begin with the right token is closed" {
 test "a tablet can't make a teacher's requests" {
   with_server(() => {
     sign_in_tablet("tablet")
-    for request in ["ENROLL ann", "PUPILS", "TYPES"] {
+    for request in ["ENROLL ann", "PUPILS", "TYPES", "RATINGS ann", "WEAKEST ann"] {
       expect send("tablet", request) == "ERR denied"
     }
   })
@@ -289,5 +289,19 @@ test "while the disk is full no item is served, and teachers still get reports" 
     wait(10s)
     reconnect()
     expect send("tablet", "NEXT ann").starts_with("OK 1 ")
+  })
+}
+
+test "a teacher sees a pupil's ratings and weakest types" {
+  with_ann(() => {
+    expect send("teacher", "RATINGS ann") == "OK 1\noverall 2000 0 0"
+    expect send("teacher", "WEAKEST ann") == "OK 0"
+
+    item = test_pupil.read_item(send("tablet", "NEXT ann"))
+    marked = send("tablet", "ANSWER ann 1 {item.answer + 1}")
+    rating = marked.words().list()[4]
+    expect send("teacher", "RATINGS ann") == "OK 2\noverall {rating} 0 1\n{item.kind} {rating} 0 1"
+    expect send("teacher", "WEAKEST ann") == "OK 1\n{item.kind} {rating} 0 1"
+    for request in ["RATINGS bo", "WEAKEST bo"] { expect send("teacher", request) == "ERR missing" }
   })
 }

@@ -17,7 +17,10 @@ pub fn parse(line: [u8], reading: Reading, seed: Int) -> Request {
     ["ENROLL", name] => :command(:enroll(parse_name(name)))
     ["PUPILS"] => :query(:pupils)
     ["TYPES"] => :query(:kinds)
-    ["NEXT" | "ANSWER" | "ENROLL" | "PUPILS" | "TYPES", ..] => fail Refusal.bad
+    ["RATINGS", name] => :query(:ratings(parse_name(name)))
+    ["WEAKEST", name] => :query(:weakest(parse_name(name)))
+    ["NEXT" | "ANSWER" | "ENROLL" | "PUPILS" | "TYPES" | "RATINGS" | "WEAKEST", ..] =>
+      fail Refusal.bad
     else => fail Refusal.unknown
   }
 }

@@ -8,6 +8,7 @@ import ./items { Item }
 import ./levels
 import ./ratings { KindRatings, Rating }
 import ./refusal { Refusal }
+import ./skills { Skills }
 
 // A pupil's items are numbered from 1, so that an answer can say which one it's for.
 pub data Served { number: Int, item: Item }
@@ -17,7 +18,9 @@ pub data Mark { item: Item, is_right: Bool, change: Int, rating: Rating }
 
 pub type Pupil {
   pub readonly rating: Rating = ratings.first_pupil_rating,
-  pub readonly answered_count: Size = 0,
+  pub readonly right: Size = 0,
+  pub readonly wrong: Size = 0,
+  pub readonly skills: Skills = Skills.new(),
   pub readonly history: History = History.new(),
   pub readonly served_count: Size = 0,
   pub readonly open_item: Item? = none,  // The last item that was served, until it's answered.
@@ -48,8 +51,9 @@ pub fn Pupil.answer(edit self, edit kinds: KindRatings, number: Int, given: Int)
   if number != @served_count { fail Refusal.stale }
 
   is_right = given == item.answer
-  change = kinds.trade(item.kind, edit @rating, is_right, ratings.stake(@answered_count))
-  @answered_count += 1
+  @skills.record(item.kind, is_right, @rating, kinds.of(item.kind))
+  change = kinds.trade(item.kind, edit @rating, is_right, ratings.stake(@right + @wrong))
+  if is_right { @right += 1 } else { @wrong += 1 }
   @open_item = none
   Mark { item, is_right, change, rating: @rating }
 }

@@ -9,3 +9,5 @@ pub type Refusal =
   | stale    // That item isn't the pupil's open one.
   | exists   // A pupil already has that name.
   | full     // The school has as many pupils as it can hold.
+
+pub fn Refusal.reply(self) -> Text { "ERR {@name}" }

@@ -29,7 +29,7 @@ pub fn handle_connection(
 ) {
   first_line = read_request(edit connection)
   role = access.sign_in(connection.socket, first_line, tokens)
-    else return connection.send("ERR {Refusal.token.name}\n")
+    else return connection.send("{Refusal.token.reply()}\n")
   connection.idle_timeout = signed_in_idle_timeout
   connection.send("OK\n")
 
@@ -38,8 +38,8 @@ pub fn handle_connection(
     reply = respond(role, line, stopwatch) catch e {
       match e {
         // The client may be speaking another protocol, so its later lines mustn't be run.
-        Refusal(:unknown) => return connection.send("ERR unknown\n")
-        Refusal(reason) => "ERR {reason.name}"
+        Refusal(:unknown) => return connection.send("{Refusal.unknown.reply()}\n")
+        Refusal(reason) => reason.reply()
         error.Error(failure) => {
           Log.line("can't complete a request: {failure}")
           return connection.send("ERR down\n")

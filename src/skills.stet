@@ -1,0 +1,42 @@
+// How a pupil does in each type that they've answered. Only teachers' reports read these ratings,
+// and they take no points from the types.
+must only panic explicitly
+
+import bytes { Bytes }
+import ./items { Kind }
+import ./ratings { KindRatings, Rating }
+
+const max_weakest = 3
+
+pub data Skill { rating: Rating, right: Size = 0, wrong: Size = 0 }
+
+pub type Skills { pub readonly by_kind: Map<Kind, Skill> = Map() }
+
+pub Skills is Bytes
+
+pub fn Skills.new() -> Skills { Skills {} }
+
+// Takes the ratings from before the answer. A first skill in a type starts at the overall rating.
+pub fn Skills.record(edit self, kind: Kind, is_right: Bool, overall: Rating, kind_rating: Rating) {
+  edit skill = @by_kind.get_or_insert(kind, Skill { rating: overall })
+  stake = ratings.stake(skill.right + skill.wrong)
+  skill.rating += ratings.points(skill.rating, kind_rating, is_right, stake)
+  if is_right { skill.right += 1 } else { skill.wrong += 1 }
+}
+
+// The types that have been answered, in the order of `Kind`.
+pub fn Skills.kinds(self) -> List<Kind> { Kind.all.filter(kind => @by_kind.has(kind)) }
+
+// The types that the pupil is least likely to get right, among those that they've got wrong. That
+// goes by their lead over the type, since an easy type that they've left behind keeps a low rating.
+pub fn Skills.weakest(self, kinds: KindRatings) -> List<Kind> {
+  var leads = List<(Int, Kind)>()
+  for kind, skill in @by_kind {
+    if skill.wrong > 0 { leads.push((skill.rating - kinds.of(kind), kind)) }
+  }
+
+  leads
+    .sorted_by(((lead, kind)) => (lead, Int(kind)))
+    .first_items(max_weakest)
+    .map(((_, kind)) => kind)
+}
