@@ -34,6 +34,6 @@ fn is_valid(socket: net.Conn, token: Str, tokens: config.Tokens) -> Bool {
 pub fn Role.may_send(self, request: Request) -> Bool {
   match request {
     :command(:next(_, _, _) | :answer(_, _, _)) => true
-    :command(:enroll(_)) | :query(_) => self is :teacher
+    :command(:enroll(_) | :reset(_)) | :query(_) => self is :teacher
   }
 }

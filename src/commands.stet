@@ -8,6 +8,7 @@ pub type Command =
   | enroll(name: Name)
   | next(name: Name, reading: Reading, seed: Int)
   | answer(name: Name, number: Int, given: Int)
+  | reset(name: Name)
 
 pub Command is Bytes
 
@@ -26,6 +27,10 @@ pub fn run(edit school: School, command: Command) -> Text fails Refusal {
       mark = school.answer(name, number, given)
       verdict = if mark.is_right { "right" } else { "wrong" }
       "OK {verdict} {mark.item.answer} {mark.change} {mark.rating}"
+    }
+    :reset(name) => {
+      school.reset(name)
+      "OK"
     }
   }
 }

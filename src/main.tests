@@ -127,7 +127,7 @@ test "a connection that doesn't begin with the right token is closed" {
 test "a tablet can't make a teacher's requests" {
   with_server(() => {
     sign_in_tablet("tablet")
-    for request in ["ENROLL ann", "PUPILS", "TYPES", "RATINGS ann", "WEAKEST ann"] {
+    for request in ["ENROLL ann", "RESET ann", "PUPILS", "TYPES", "RATINGS ann", "WEAKEST ann"] {
       expect send("tablet", request) == "ERR denied"
     }
   })
@@ -165,7 +165,7 @@ test "items are numbered, and are only served to a pupil who is enrolled" {
   })
 }
 
-type Upset = shutdown | kill | power_failure | date_forward | start_on_earlier_date
+type Upset = reset | shutdown | kill | power_failure | date_forward | start_on_earlier_date
 
 test "no upset brings an item back before its window ends, or keeps it away after" {
   with_ann(() => {
@@ -174,6 +174,7 @@ test "no upset brings an item back before its window ends, or keeps it away afte
 
     upset = each(Upset.all)
     match upset {
+      :reset => expect send("teacher", "RESET ann") == "OK"
       :shutdown => send_sigterm()
       :kill => kill()
       :power_failure => power_loss()
@@ -184,7 +185,7 @@ test "no upset brings an item back before its window ends, or keeps it away afte
       }
     }
 
-    if upset is not :date_forward { start([]) }
+    if upset is not :reset | :date_forward { start([]) }
     reconnect()
     wait(9m, jumps: 2)
     for _ in 0..20 { expect send("tablet", "NEXT ann").contains("add_2_digit") }
@@ -303,5 +304,46 @@ test "a teacher sees a pupil's ratings and weakest types" {
     expect send("teacher", "RATINGS ann") == "OK 2\noverall {rating} 0 1\n{item.kind} {rating} 0 1"
     expect send("teacher", "WEAKEST ann") == "OK 1\n{item.kind} {rating} 0 1"
     for request in ["RATINGS bo", "WEAKEST bo"] { expect send("teacher", request) == "ERR missing" }
+  })
+}
+
+fn answer_wrongly(name: Str) {
+  item = test_pupil.read_item(send("tablet", "NEXT {name}"))
+  expect send("tablet", "ANSWER {name} {item.number} -1").starts_with("OK wrong")
+}
+
+test "a reset clears one pupil's ratings and open item, and no other rating" {
+  with_ann(() => {
+    expect send("teacher", "ENROLL bo") == "OK"
+    for name in ["ann", "bo"] { answer_wrongly(name) }
+    open = test_pupil.read_item(send("tablet", "NEXT ann"))
+    others = ["TYPES", "RATINGS bo"].map(request => send("teacher", request))
+
+    expect send("teacher", "RESET ann") == "OK"
+    expect send("teacher", "RESET cy") == "ERR missing"
+    power_loss()
+    start([])
+    reconnect()
+
+    expect send("teacher", "RATINGS ann") == "OK 1\noverall 2000 0 0"
+    expect send("teacher", "WEAKEST ann") == "OK 0"
+    expect ["TYPES", "RATINGS bo"].map(request => send("teacher", request)) == others
+    expect send("tablet", "ANSWER ann 2 {open.answer}") == "ERR stale"
+    expect send("tablet", "NEXT ann").starts_with("OK 3 ")
+  })
+}
+
+test "every report is the same after a restart, from a snapshot or from the log" {
+  with_ann(() => {
+    for _ in 0..5 { answer_wrongly("ann") }
+    open = test_pupil.read_item(send("tablet", "NEXT ann"))
+    requests = ["PUPILS", "TYPES", "RATINGS ann", "WEAKEST ann"]
+    reports = requests.map(request => send("teacher", request))
+
+    if each(true, false) { send_sigterm() } else { power_loss() }
+    start([])
+    reconnect()
+    expect requests.map(request => send("teacher", request)) == reports
+    expect send("tablet", "ANSWER ann 6 {open.answer}").starts_with("OK right")
   })
 }

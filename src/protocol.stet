@@ -15,11 +15,12 @@ pub fn parse(line: [u8], reading: Reading, seed: Int) -> Request {
     ["ANSWER", name, number, given] =>
       :command(:answer(parse_name(name), parse_number(number), parse_number(given)))
     ["ENROLL", name] => :command(:enroll(parse_name(name)))
+    ["RESET", name] => :command(:reset(parse_name(name)))
     ["PUPILS"] => :query(:pupils)
     ["TYPES"] => :query(:kinds)
     ["RATINGS", name] => :query(:ratings(parse_name(name)))
     ["WEAKEST", name] => :query(:weakest(parse_name(name)))
-    ["NEXT" | "ANSWER" | "ENROLL" | "PUPILS" | "TYPES" | "RATINGS" | "WEAKEST", ..] =>
+    ["NEXT" | "ANSWER" | "ENROLL" | "RESET" | "PUPILS" | "TYPES" | "RATINGS" | "WEAKEST", ..] =>
       fail Refusal.bad
     else => fail Refusal.unknown
   }

@@ -57,3 +57,9 @@ pub fn Pupil.answer(edit self, edit kinds: KindRatings, number: Int, given: Int)
   @open_item = none
   Mark { item, is_right, change, rating: @rating }
 }
+
+// Starts the pupil's ratings afresh. The history stays, so that no item comes back early, and so
+// does the count, so that a late answer can't be taken for a new item's.
+pub fn Pupil.reset(edit self) {
+  self = Pupil { history: @history, served_count: @served_count }
+}

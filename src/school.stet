@@ -39,3 +39,8 @@ pub fn School.answer(edit self, name: Name, number: Int, given: Int) -> Mark {
   edit pupil = @pupils.get(name) else fail Refusal.missing
   pupil.answer(edit @kinds, number, given)
 }
+
+pub fn School.reset(edit self, name: Name) {
+  edit pupil = @pupils.get(name) else fail Refusal.missing
+  pupil.reset()
+}
