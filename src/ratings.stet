@@ -19,9 +19,7 @@ fn first_kind_rating(kind: Kind) -> Rating { 1500 + 100 * Int(kind) }
 pub type Stake = Int where 1 <= it <= 100
 
 // The first answers count for more, so that a pupil soon reaches their level.
-pub fn stake(earlier_answers: Int) -> Stake {
-  if earlier_answers < 20 { 96 } else { 24 }
-}
+pub fn stake(earlier_answers: Size) -> Stake { max(96 - earlier_answers, 24) }
 
 type PerMille = Int where 0 <= it <= 1000
 

@@ -10,7 +10,7 @@ test "a skill starts at the overall rating, and then moves by itself" {
   skills.practice(:add_to_10, 1500, "r")
   expect skills.by_kind[:add_to_10] == Skill { rating: 1548, right: 1 }
   skills.practice(:add_to_10, 3000, "w")
-  expect skills.by_kind[:add_to_10] == Skill { rating: 1493, right: 1, wrong: 1 }
+  expect skills.by_kind[:add_to_10] == Skill { rating: 1494, right: 1, wrong: 1 }
 }
 
 test "a type with no mistakes is never weak" {
