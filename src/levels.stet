@@ -1,5 +1,5 @@
 // Which types of item suit a pupil.
-must not panic
+must only panic explicitly
 
 import ./items { Kind }
 import ./ratings { KindRatings, Rating }

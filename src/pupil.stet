@@ -6,7 +6,7 @@ import random
 import ./history { History }
 import ./items { Item }
 import ./levels
-import ./ratings { KindRatings, Rating }
+import ./ratings { KindRatings, Rating, Tally }
 import ./refusal { Refusal }
 import ./skills { Skills }
 
@@ -18,8 +18,7 @@ pub data Mark { item: Item, is_right: Bool, change: Int, rating: Rating }
 
 pub type Pupil {
   pub readonly rating: Rating = ratings.first_pupil_rating,
-  pub readonly right: Size = 0,
-  pub readonly wrong: Size = 0,
+  pub readonly tally: Tally = Tally {},
   pub readonly skills: Skills = Skills.new(),
   pub readonly history: History = History.new(),
   pub readonly served_count: Size = 0,
@@ -33,9 +32,24 @@ pub fn Pupil.new() -> Pupil { Pupil {} }
 // Serves a new item. If the last one is still open it's dropped, since to send it again would be a
 // repeat.
 pub fn Pupil.serve(edit self, kinds: KindRatings, now: Moment, seed: Int) -> Served {
+  claim if succeeds {
+    not (old @history).is_cooling(result.item.question, now)
+      and @history.cooling_until.get(result.item.question)
+        == now + history.cooldown(result.item.kind)
+      and levels.suits(result.item.kind, @rating, kinds)
+      and @open_item == result.item
+      and result.number == @served_count
+      and @served_count == old @served_count + 1
+  }
+
+  claim @history.remembers(old @history, now)
+  claim @rating == old @rating
+
   var rng = random.new(seed), candidates = levels.suitable_kinds(@rating, kinds)
   rng.shuffle(edit candidates)
   for kind in candidates {
+    invariant @history.remembers(old @history, now)
+
     item = @history.serve(kind, now, edit rng) else continue
     @served_count += 1
     @open_item = item
@@ -52,8 +66,8 @@ pub fn Pupil.answer(edit self, edit kinds: KindRatings, number: Int, given: Int)
 
   is_right = given == item.answer
   @skills.record(item.kind, is_right, @rating, kinds.of(item.kind))
-  change = kinds.trade(item.kind, edit @rating, is_right, ratings.stake(@right + @wrong))
-  if is_right { @right += 1 } else { @wrong += 1 }
+  change = kinds.trade(item.kind, edit @rating, is_right, @tally.stake())
+  @tally.count(is_right)
   @open_item = none
   Mark { item, is_right, change, rating: @rating }
 }

@@ -4,6 +4,7 @@ must only panic explicitly
 import ./history
 import ./items { Kind }
 import ./pupil { Pupil }
+import ./ratings { Rating, Tally }
 import ./refusal { Refusal }
 import ./school { Name, School }
 
@@ -15,7 +16,8 @@ pub fn run(school: School, query: Query) -> Text {
     :kinds => listing(Kind.all.map(kind => kind_line(school, kind)))
     :ratings(name) => {
       pupil = school.pupils.get(name) else return Refusal.missing.reply()
-      listing([overall_line(pupil)] + pupil.skills.kinds().map(kind => skill_line(pupil, kind)))
+      overall = rating_line("overall", pupil.rating, pupil.tally)
+      listing([overall] + pupil.skills.kinds().map(kind => skill_line(pupil, kind)))
     }
     :weakest(name) => {
       pupil = school.pupils.get(name) else return Refusal.missing.reply()
@@ -28,11 +30,13 @@ fn kind_line(school: School, kind: Kind) -> Text {
   "{kind.name} {school.kinds.of(kind)} {history.cooldown(kind).seconds()}"
 }
 
-fn overall_line(pupil: Pupil) -> Text { "overall {pupil.rating} {pupil.right} {pupil.wrong}" }
-
 fn skill_line(pupil: Pupil, kind: Kind) -> Text {
   skill = pupil.skills.by_kind.get(kind) else panic("only answered types are reported")
-  "{kind.name} {skill.rating} {skill.right} {skill.wrong}"
+  rating_line(kind.name, skill.rating, skill.tally)
+}
+
+fn rating_line(label: Str, rating: Rating, tally: Tally) -> Text {
+  "{label} {rating} {tally.right} {tally.wrong}"
 }
 
 fn listing(lines: [Text]) -> Text {

@@ -1,5 +1,5 @@
 // Elo ratings. An answer is a game between a pupil and a type of item.
-must not panic
+must only panic explicitly
 
 import bytes { Bytes }
 import ./items { Kind }
@@ -18,8 +18,15 @@ fn first_kind_rating(kind: Kind) -> Rating { 1500 + 100 * Int(kind) }
 // The most points that one answer can move, which Elo calls K.
 pub type Stake = Int where 1 <= it <= 100
 
+// The answers that a rating is based on.
+pub data Tally { right: Size = 0, wrong: Size = 0 }
+
+pub fn Tally.count(edit self, is_right: Bool) {
+  if is_right { @right += 1 } else { @wrong += 1 }
+}
+
 // The first answers count for more, so that a pupil soon reaches their level.
-pub fn stake(earlier_answers: Size) -> Stake { max(96 - earlier_answers, 24) }
+pub fn Tally.stake(self) -> Stake { max(96 - @right - @wrong, 24) }
 
 type PerMille = Int where 0 <= it <= 1000
 

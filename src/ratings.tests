@@ -35,3 +35,9 @@ test "the points follow Elo's formula" (a: u16, b: u16, is_right: Bool, stake: S
   // Rounding to a point can be off by 0.5, and a chance in thousandths by 0.05 more.
   expect (F64(points(pupil, kind, is_right, stake)) - exact).abs() <= 0.55
 }
+
+test "the stake falls with each answer, from 96 to 24" {
+  expect Tally {}.stake() == 96
+  expect Tally { right: 50, wrong: 21 }.stake() == 25
+  expect Tally { right: 5000, wrong: 1000 }.stake() == 24
+}

@@ -1,5 +1,10 @@
 // All that the server saves, and the ways in which it can change.
+must only panic explicitly
+
 import bytes { Bytes }
+import ./history
+import ./items { Kind }
+import ./levels
 import ./pupil { Mark, Pupil, Served }
 import ./ratings { KindRatings }
 import ./refusal { Refusal }
@@ -18,6 +23,12 @@ pub type School {
   pub readonly kinds: KindRatings = KindRatings.new(),
   pub readonly clock: SchoolClock = SchoolClock.new(),
 }
+  // Whatever is done, time doesn't go back, and no pupil's cooldown window is cut short.
+  claim every method {
+    @clock.now >= old @clock.now and every name, earlier in old @pupils {
+      @pupils.get(name) is some(later) and later.history.remembers(earlier.history, @clock.now)
+    }
+  }
 
 pub School is Bytes
 
@@ -30,12 +41,55 @@ pub fn School.enroll(edit self, name: Name) {
 }
 
 pub fn School.serve(edit self, name: Name, reading: Reading, seed: Int) -> Served {
+  // **No repeats.** The item isn't in a window, and a whole window now begins for it.
+  claim if succeeds {
+    not (old @pupils)[name].history.is_cooling(result.item.question, @clock.now)
+      and @pupils[name].history.cooling_until.get(result.item.question)
+        == @clock.now + history.cooldown(result.item.kind)
+  }
+
+  // It suits the pupil, and it's the item that their answer will be marked against.
+  claim if succeeds {
+    levels.suits(result.item.kind, @pupils[name].rating, @kinds)
+      and @pupils[name].open_item == result.item
+      and @pupils[name].served_count == result.number
+  }
+
   edit pupil = @pupils.get(name) else fail Refusal.missing
   @clock.advance(reading)
   pupil.serve(@kinds, @clock.now, seed)
 }
 
 pub fn School.answer(edit self, name: Name, number: Int, given: Int) -> Mark {
+  // **Marked once.** An answer counts exactly when it's for the open item, which it then closes.
+  claim succeeds
+    == ((old @pupils).get(name) is some(pupil)
+      and pupil.open_item is not none
+      and pupil.served_count == number)
+  claim if succeeds {
+    (old @pupils)[name].open_item == result.item
+      and result.is_right == (given == result.item.answer)
+      and @pupils[name].open_item is none
+  }
+
+  // **Zero sum.** The type loses just what the pupil gains, and no other rating changes.
+  claim if succeeds {
+    @pupils[name].rating == (old @pupils)[name].rating + result.change
+      and @kinds.of(result.item.kind) == (old @kinds).of(result.item.kind) - result.change
+      and result.rating == @pupils[name].rating
+      and every other: Kind {
+        other == result.item.kind or @kinds.of(other) == (old @kinds).of(other)
+      }
+  }
+
+  claim every other, earlier in old @pupils { other == name or identical(@pupils[other], earlier) }
+  claim if fails { identical(self, old self) }
+
+  // A right answer never costs a pupil points, and a wrong one never earns any.
+  claim if succeeds {
+    if result.is_right { result.change >= 0 } else { result.change <= 0 }
+  }
+
   edit pupil = @pupils.get(name) else fail Refusal.missing
   pupil.answer(edit @kinds, number, given)
 }

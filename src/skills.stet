@@ -4,11 +4,11 @@ must only panic explicitly
 
 import bytes { Bytes }
 import ./items { Kind }
-import ./ratings { KindRatings, Rating }
+import ./ratings { KindRatings, Rating, Tally }
 
 const max_weakest = 3
 
-pub data Skill { rating: Rating, right: Size = 0, wrong: Size = 0 }
+pub data Skill { rating: Rating, tally: Tally = Tally {} }
 
 pub type Skills { pub readonly by_kind: Map<Kind, Skill> = Map() }
 
@@ -19,9 +19,8 @@ pub fn Skills.new() -> Skills { Skills {} }
 // Takes the ratings from before the answer. A first skill in a type starts at the overall rating.
 pub fn Skills.record(edit self, kind: Kind, is_right: Bool, overall: Rating, kind_rating: Rating) {
   edit skill = @by_kind.get_or_insert(kind, Skill { rating: overall })
-  stake = ratings.stake(skill.right + skill.wrong)
-  skill.rating += ratings.points(skill.rating, kind_rating, is_right, stake)
-  if is_right { skill.right += 1 } else { skill.wrong += 1 }
+  skill.rating += ratings.points(skill.rating, kind_rating, is_right, skill.tally.stake())
+  skill.tally.count(is_right)
 }
 
 // The types that have been answered, in the order of `Kind`.
@@ -32,7 +31,7 @@ pub fn Skills.kinds(self) -> List<Kind> { Kind.all.filter(kind => @by_kind.has(k
 pub fn Skills.weakest(self, kinds: KindRatings) -> List<Kind> {
   var leads = List<(Int, Kind)>()
   for kind, skill in @by_kind {
-    if skill.wrong > 0 { leads.push((skill.rating - kinds.of(kind), kind)) }
+    if skill.tally.wrong > 0 { leads.push((skill.rating - kinds.of(kind), kind)) }
   }
 
   leads

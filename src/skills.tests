@@ -8,9 +8,9 @@ fn Skills.practice(edit self, kind: Kind, overall: Rating, answers: Str) {
 test "a skill starts at the overall rating, and then moves by itself" {
   var skills = Skills.new()
   skills.practice(:add_to_10, 1500, "r")
-  expect skills.by_kind[:add_to_10] == Skill { rating: 1548, right: 1 }
+  expect skills.by_kind[:add_to_10] == Skill { rating: 1548, tally: Tally { right: 1 } }
   skills.practice(:add_to_10, 3000, "w")
-  expect skills.by_kind[:add_to_10] == Skill { rating: 1494, right: 1, wrong: 1 }
+  expect skills.by_kind[:add_to_10] == Skill { rating: 1494, tally: Tally { right: 1, wrong: 1 } }
 }
 
 test "a type with no mistakes is never weak" {

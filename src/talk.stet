@@ -57,6 +57,13 @@ fn read_request(edit connection: listener.Connection) -> List<u8> {
 }
 
 fn respond(role: Role, line: [u8], stopwatch: Stopwatch) -> Text {
+  // A tablet can only ask for items and answer them.
+  claim before state_machine.execute<School, Command, Query, Text>(_, command) {
+    role is :teacher or command is :next(_, _, _) | :answer(_, _, _)
+  }
+
+  claim if role is not :teacher { state_machine.look_up never called }
+
   request = protocol.parse(line, stopwatch.reading(), Random.below(Int.max_value()))
   if not role.may_send(request) { fail Refusal.denied }
   match request {

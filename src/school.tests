@@ -1,0 +1,58 @@
+import bytes
+
+const morning = Moment.from_seconds(1_800_000_000)
+
+test "a school holds 10,000 pupils, and no more" {
+  var school = School.new()
+  for number in 0..10_000 { school.enroll("pupil-{number}") }
+
+  expect school.enroll("ann") fails :full
+  expect school.enroll("pupil-0") fails :exists
+}
+
+test "a pupil who has had every item that suits them is told to wait" {
+  var school = School.new()
+  school.enroll("ann")
+  at_start = Reading { start_date: morning, uptime: 0s }
+  var served = 0
+  loop {
+    item = school.serve("ann", at_start, served) catch :wait { break }
+    _ = school.answer("ann", item.number, -1)
+    served += 1
+  }
+
+  // Having got everything wrong, she has been through the easiest type, and is given no hard one.
+  questions = school.pupils["ann"].history.cooling_until.keys()
+  expect Kind.add_to_10.items().all(item => questions.has(item.question))
+  expect questions.all(question => question.operation is :add | :subtract)
+  expect school.serve("ann", Reading { ..at_start, uptime: 10m }, 0).number == served + 1
+}
+
+type Action = practice(count: u8, is_right: Bool) | reset | pass_time(seconds: u8) | restart
+type Step { is_ann: Bool, action: Action }
+
+test "whatever pupils and teachers do, no item comes back early" (steps: List<Step>) {
+  var school = School.new(), uptime = 0s, seed = 0, last_served = Map<(Text, Text), Duration>()
+  for name in ["ann", "bo"] { school.enroll(name) }
+
+  for step in steps {
+    name = if step.is_ann { "ann" } else { "bo" }
+    match step.action {
+      :practice(count, is_right) => for _ in 0..count % 32 {
+        seed += 1
+        served = school.serve(name, Reading { start_date: morning, uptime }, seed) catch :wait {
+          break
+        }
+
+        if last_served.put((name, "{served.item.question}"), uptime) is some(earlier) {
+          expect uptime - earlier >= history.cooldown(served.item.kind)
+        }
+
+        _ = school.answer(name, served.number, if is_right { served.item.answer } else { -1 })
+      }
+      :reset => school.reset(name)
+      :pass_time(seconds) => uptime += 1s * seconds
+      :restart => school = bytes.try_decode<School>(bytes.encode(school)) else panic("unreadable")
+    }
+  }
+}
