@@ -17,3 +17,28 @@
 5. An item is marked at most once, and a right answer never costs a pupil points.
 6. Whatever the server has confirmed, be it an item served or a rating, survives a restart.
 7. Only a teacher can see a report or reset a pupil.
+
+## Other rules
+- Ratings run from 0 to 4000. A pupil starts at 2000, and the types at 1500 to 3000, 100 apart.
+- An answer moves at most 96 points at first. That falls by one with each answer, down to 24.
+- If a change would take the pupil or the type out of range, both changes are cut short.
+- Since points are only traded, a rating places a pupil within this school. A whole school that
+  improves shows as types whose ratings fall.
+- The ideal type is rated 200 below the pupil, who then gets about three items in four right. A type
+  suits if it's at most 150 further from that than the closest type is. One is picked at random.
+- When every item that suits a pupil is cooling down, they wait, and aren't given an unsuitable one.
+- Windows are 5 or 10 minutes for the types with few items, and 24 hours for the rest.
+- Items are the same if they read the same, so `3 + 4` and `4 + 3` differ.
+- A window starts when the item is served, whether or not it's answered. `NEXT` drops an unanswered
+  item at no cost, and never sends it again within its window.
+- A change of the machine's date has no effect while the server runs. Time for which it was stopped
+  counts by the date, so setting the date forward across a restart ends windows early.
+- A pupil's rating in a type starts at their overall rating when they first answer it, and then
+  moves by the same formula, without taking points from the type.
+- The weakest types are those in which the pupil's rating has the least lead over the type's, among
+  those that they've got wrong at least once. A tie goes to the type that `TYPES` lists first.
+- A reset clears the pupil's ratings, counts of answers and open item. It keeps their cooldown
+  windows and item numbers, and gives no points back to the types.
+- A school holds 10,000 pupils. A pupil who has 1,000 items cooling down waits until one is free.
+- A connection is closed after 10 seconds of silence before it signs in, or an hour after.
+- The server won't start if a tablet's token is also a teacher's.
