@@ -31,8 +31,8 @@
 - Items are the same if they read the same, so `3 + 4` and `4 + 3` differ.
 - A window starts when the item is served, whether or not it's answered. `NEXT` drops an unanswered
   item at no cost, and never sends it again within its window.
-- A change of the machine's date has no effect while the server runs. Time for which it was stopped
-  counts by the date, so setting the date forward across a restart ends windows early.
+- A change of the machine's date has no effect while the server runs. Only the date can say how long
+  a stop lasted, so a date that has been set forward ends windows early at the next start.
 - A pupil's rating in a type starts at their overall rating when they first answer it, and then
   moves by the same formula, without taking points from the type.
 - The weakest types are those in which the pupil's rating has the least lead over the type's, among
