@@ -27,7 +27,6 @@
 - The ideal type is rated 200 below the pupil, who then gets about three items in four right. A type
   suits if it's at most 150 further from that than the closest type is. One is picked at random.
 - When every item that suits a pupil is cooling down, they wait, and aren't given an unsuitable one.
-- Windows are 5 or 10 minutes for the types with few items, and 24 hours for the rest.
 - Items are the same if they read the same, so `3 + 4` and `4 + 3` differ.
 - A window starts when the item is served, whether or not it's answered. `NEXT` drops an unanswered
   item at no cost, and never sends it again within its window.

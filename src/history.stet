@@ -17,6 +17,14 @@ pub table cooldown(kind: Kind) -> Duration {
   :short_multiplication or :short_division or :long_multiplication          => 24h
 }
 
+// The windows that README.md promises. Claims use this and not `cooldown`, so that a slip in that
+// table fails a proof.
+pub spec fn promised_window(kind: Kind) -> Duration {
+  if kind is :add_to_10 | :subtract_to_10 | :tables_to_5 { return 5m }
+  if kind is :add_to_20 | :subtract_to_20 | :tables_to_12 | :division_facts { return 10m }
+  24h
+}
+
 // For each question, the time at which its window ends.
 pub type History { pub readonly cooling_until: Map<Question, Moment> = Map() }
 
@@ -41,7 +49,7 @@ pub fn History.serve(edit self, kind: Kind, now: Moment, edit rng: random.Rng) -
   claim if result is some(item) {
     item.kind == kind
       and not (old self).is_cooling(item.question, now)
-      and @cooling_until.get(item.question) == now + cooldown(kind)
+      and @cooling_until.get(item.question) == now + promised_window(kind)
   }
 
   claim @remembers(old self, now)

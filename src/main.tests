@@ -165,6 +165,30 @@ test "items are numbered, and are only served to a pupil who is enrolled" {
   })
 }
 
+test "a teacher sees each type's first rating, and its window in seconds" {
+  with_ann(() => {
+    expect send("teacher", "TYPES") == """
+      OK 16
+      add_to_10 1500 300
+      subtract_to_10 1600 300
+      add_to_20 1700 600
+      subtract_to_20 1800 600
+      add_2_digit 1900 86400
+      subtract_2_digit 2000 86400
+      tables_to_5 2100 300
+      add_carrying 2200 86400
+      subtract_borrowing 2300 86400
+      tables_to_12 2400 600
+      division_facts 2500 600
+      add_3_digit 2600 86400
+      subtract_3_digit 2700 86400
+      short_multiplication 2800 86400
+      short_division 2900 86400
+      long_multiplication 3000 86400
+      """
+  })
+}
+
 type Upset = reset | shutdown | kill | power_failure | date_forward | start_on_earlier_date
 
 test "no upset brings an item back before its window ends, or keeps it away after" {

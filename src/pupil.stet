@@ -35,7 +35,7 @@ pub fn Pupil.serve(edit self, kinds: KindRatings, now: Moment, seed: Int) -> Ser
   claim if succeeds {
     not (old @history).is_cooling(result.item.question, now)
       and @history.cooling_until.get(result.item.question)
-        == now + history.cooldown(result.item.kind)
+        == now + history.promised_window(result.item.kind)
       and levels.suits(result.item.kind, @rating, kinds)
       and @open_item == result.item
       and result.number == @served_count

@@ -45,7 +45,7 @@ pub fn School.serve(edit self, name: Name, reading: Reading, seed: Int) -> Serve
   claim if succeeds {
     not (old @pupils)[name].history.is_cooling(result.item.question, @clock.now)
       and @pupils[name].history.cooling_until.get(result.item.question)
-        == @clock.now + history.cooldown(result.item.kind)
+        == @clock.now + history.promised_window(result.item.kind)
   }
 
   // It suits the pupil, and it's the item that their answer will be marked against.
