@@ -40,6 +40,51 @@ pub table Kind | operation: Operation | lefts: Bounds | rights: Bounds | answers
   long_multiplication  | :multiply | (13, 99)   | (13, 99)   | (169, 9801) | :either
 }
 
+// The items that README.md promises for each type. This shares nothing with the table above or with
+// the code that reads it, so that a slip in either fails a proof.
+pub spec fn is_promised(kind: Kind, left: Int, operation: Operation, right: Int) -> Bool {
+  match operation {
+    :add => match kind {
+      :add_to_10 => left >= 1 and right >= 1 and left + right <= 10
+      :add_to_20 => 1 <= right <= 9 and 11 <= left + right <= 20
+      :add_2_digit => 10 <= left <= 99 and 10 <= right <= 99 and not carries(left, right)
+      :add_carrying => 10 <= left <= 99 and 10 <= right <= 99 and carries(left, right)
+      :add_3_digit => left >= 100 and right >= 100 and left + right <= 999 and carries(left, right)
+      else => false
+    }
+    :subtract => match kind {
+      :subtract_to_10 => 1 <= right <= 9 and right <= left <= 10
+      :subtract_to_20 => 11 <= left <= 20 and 1 <= right <= 9
+      :subtract_2_digit =>
+        20 <= left <= 99 and 10 <= right <= 89 and right < left and not borrows(left, right)
+      :subtract_borrowing => 10 <= right < left <= 99 and borrows(left, right)
+      :subtract_3_digit => 100 <= right < left <= 999 and right <= 899 and borrows(left, right)
+      else => false
+    }
+    :multiply => match kind {
+      :tables_to_5 => 1 <= left <= 12 and 2 <= right <= 5
+      :tables_to_12 => 1 <= left <= 12 and 6 <= right <= 12
+      :short_multiplication => 13 <= left <= 199 and 2 <= right <= 9
+      :long_multiplication => 13 <= left <= 99 and 13 <= right <= 99
+      else => false
+    }
+    :divide => match kind {
+      :division_facts => 2 <= right <= 12 and right <= left <= 12 * right and left % right == 0
+      :short_division => 2 <= right <= 9 and 13 * right <= left <= 999 and left % right == 0
+      else => false
+    }
+  }
+}
+
+// These look at the digits in the ones and tens columns, as a pupil would.
+spec fn carries(left: Int, right: Int) -> Bool {
+  left % 10 + right % 10 > 9 or left / 10 % 10 + right / 10 % 10 > 9
+}
+
+spec fn borrows(left: Int, right: Int) -> Bool {
+  left % 10 < right % 10 or left / 10 % 10 < right / 10 % 10
+}
+
 // What a pupil sees. Two items are the same if their questions are.
 pub data Question { left: Operand, operation: Operation, right: Operand }
 
@@ -62,6 +107,7 @@ pub type Item { pub readonly kind: Kind, pub readonly question: Question, pub re
   claim @kind.lefts.0 <= @question.left <= @kind.lefts.1
   claim @kind.rights.0 <= @question.right <= @kind.rights.1
   claim @kind.answers.0 <= @answer <= @kind.answers.1
+  claim is_promised(@kind, @question.left, @question.operation, @question.right)
 
 pub Item is Bytes
 
@@ -69,6 +115,10 @@ pub Item is Bytes
 pub fn Item.of(kind: Kind, left: Int, right: Int) -> Item? {
   // No pupil ever meets a negative answer, whatever the type.
   claim if result is some(item) { item.kind == kind and item.answer >= 0 }
+
+  // Every promised item exists, with the numbers that were asked for.
+  claim (result is not none) == is_promised(kind, left, kind.operation, right)
+  claim if result is some(item) { item.question.left == left and item.question.right == right }
 
   if not is_within(left, kind.lefts) or not is_within(right, kind.rights) { return none }
   question = Question {

@@ -12,6 +12,13 @@ expect answer(:subtract_borrowing, 52, 38) == 14
 expect answer(:subtract_borrowing, 58, 38) is none
 expect answer(:subtract_2_digit, 58, 38) == 20
 expect answer(:subtract_3_digit, 518, 326) == 192
+expect answer(:subtract_3_digit, 538, 326) is none
+expect answer(:add_3_digit, 145, 238) == 383
+expect answer(:add_3_digit, 170, 250) == 420
+expect answer(:add_3_digit, 141, 238) is none
+expect answer(:add_3_digit, 545, 455) is none
+expect answer(:long_multiplication, 99, 99) == 9801
+expect answer(:long_multiplication, 100, 13) is none
 expect answer(:short_division, 852, 6) == 142
 expect answer(:short_division, 853, 6) is none
 
