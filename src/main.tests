@@ -219,6 +219,23 @@ test "no upset brings an item back before its window ends, or keeps it away afte
   })
 }
 
+test "the time for which the server was stopped counts toward a window, and no more than that" {
+  with_ann(() => {
+    served = small_items("ann")
+    if each(true, false) { send_sigterm() } else { power_loss() }
+    wait(9m, jumps: 2)
+    start([])
+    reconnect()
+    for _ in 0..20 { expect send("tablet", "NEXT ann").contains("add_2_digit") }
+
+    send_sigterm()
+    wait(1m, jumps: 2)
+    start([])
+    reconnect()
+    expect Set.of(small_items("ann")) == Set.of(served)
+  })
+}
+
 test "two tablets that ask for one pupil at once get different items" {
   with_ann(() => {
     sign_in_tablet("other")

@@ -48,6 +48,9 @@ pub fn School.serve(edit self, name: Name, reading: Reading, seed: Int) -> Serve
         == @clock.now + history.promised_window(result.item.kind)
   }
 
+  // Those windows go by the time of this request.
+  claim if (old @pupils).has(name) { @clock == (old @clock).advanced(reading) }
+
   // It suits the pupil, and it's the item that their answer will be marked against.
   claim if succeeds {
     levels.suits(result.item.kind, @pupils[name].rating, @kinds)
