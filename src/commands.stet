@@ -1,4 +1,6 @@
 // The requests that change the school. Each is logged, and a restart may run it again.
+must only panic explicitly
+
 import bytes { Bytes }
 import ./refusal { Refusal }
 import ./school { Name, School }
@@ -12,8 +14,20 @@ pub type Command =
 
 pub Command is Bytes
 
+pub spec fn Command.pupil(self) -> Name {
+  match self {
+    :enroll(name) | :next(name, _, _) | :answer(name, _, _) | :reset(name) => name
+  }
+}
+
 // Returns the reply.
 pub fn run(edit school: School, command: Command) -> Text fails Refusal {
+  // Every change comes through here, so no command can get around School's rules.
+  claim school.keeps_windows(old school) and school.reopens_no_item(old school)
+  claim school.keeps_others(old school, command.pupil())
+  claim command is :answer(_, _, _) or identical(school.kinds, (old school).kinds)
+  claim command is :answer(_, _, _) | :reset(_) or school.keeps_pupils_ratings(old school)
+
   match command {
     :enroll(name) => {
       school.enroll(name)

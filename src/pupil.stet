@@ -29,6 +29,14 @@ pub Pupil is Bytes
 
 pub fn Pupil.new() -> Pupil { Pupil {} }
 
+// The pupil has the first rating, no answers and no open item.
+pub spec fn Pupil.is_fresh(self) -> Bool {
+  @rating == 2000
+    and @tally.right + @tally.wrong == 0
+    and @skills.by_kind.is_empty()
+    and @open_item is none
+}
+
 // Serves a new item. If the last one is still open it's dropped, since to send it again would be a
 // repeat.
 pub fn Pupil.serve(edit self, kinds: KindRatings, now: Moment, seed: Int) -> Served {
@@ -43,7 +51,10 @@ pub fn Pupil.serve(edit self, kinds: KindRatings, now: Moment, seed: Int) -> Ser
   }
 
   claim @history.remembers(old @history, now)
-  claim @rating == old @rating
+  claim @rating == old @rating and @tally == old @tally and identical(@skills, old @skills)
+  claim if fails {
+    @open_item == old @open_item and @served_count == old @served_count
+  }
 
   var rng = random.new(seed), candidates = levels.suitable_kinds(@rating, kinds)
   rng.shuffle(edit candidates)

@@ -23,18 +23,60 @@ pub type School {
   pub readonly kinds: KindRatings = KindRatings.new(),
   pub readonly clock: SchoolClock = SchoolClock.new(),
 }
-  // Whatever is done, time doesn't go back, and no pupil's cooldown window is cut short.
-  claim every method {
-    @clock.now >= old @clock.now and every name, earlier in old @pupils {
-      @pupils.get(name) is some(later) and later.history.remembers(earlier.history, @clock.now)
-    }
-  }
+  // These also bind any method that's added later.
+  claim every method { @keeps_windows(old self) and @reopens_no_item(old self) }
+  claim every method except [serve] { @clock == old @clock }
+  claim every method except [answer] { identical(@kinds, old @kinds) }
+  claim every method except [answer, reset] { @keeps_pupils_ratings(old self) }
 
 pub School is Bytes
 
-pub fn School.new() -> School { School {} }
+// Time hasn't gone back, and no pupil's cooldown window has been cut short.
+pub spec fn School.keeps_windows(self, earlier: School) -> Bool {
+  @clock.now >= earlier.clock.now and every name, was in earlier.pupils {
+    @pupils.get(name) is some(pupil) and pupil.history.remembers(was.history, @clock.now)
+  }
+}
+
+// No item number is used again, and an item that was closed stays closed.
+pub spec fn School.reopens_no_item(self, earlier: School) -> Bool {
+  every name, was in earlier.pupils {
+    @pupils.get(name) is some(pupil)
+      and pupil.served_count >= was.served_count
+      and (pupil.served_count > was.served_count
+        or pupil.open_item is none
+        or pupil.open_item == was.open_item)
+  }
+}
+
+pub spec fn School.keeps_pupils_ratings(self, earlier: School) -> Bool {
+  every name, was in earlier.pupils {
+    @pupils.get(name) is some(pupil)
+      and pupil.rating == was.rating
+      and pupil.tally == was.tally
+      and identical(pupil.skills, was.skills)
+  }
+}
+
+// Every pupil but this one is just as they were, and no other has come or gone.
+pub spec fn School.keeps_others(self, earlier: School, name: Name) -> Bool {
+  every other: Name {
+    other == name or identical(@pupils.get(other), earlier.pupils.get(other))
+  }
+}
+
+pub fn School.new() -> School {
+  claim result.pupils.is_empty()
+  claim every kind: Kind { result.kinds.of(kind) == 1500 + 100 * Int(kind) }
+
+  School {}
+}
 
 pub fn School.enroll(edit self, name: Name) {
+  claim succeeds == (not (old @pupils).has(name) and (old @pupils).size < 10_000)
+  claim if succeeds { @pupils[name].is_fresh() } else { identical(self, old self) }
+  claim @keeps_others(old self, name)
+
   if @pupils.has(name) { fail Refusal.exists }
   if @pupils.size >= max_pupils { fail Refusal.full }
   @pupils[name] = Pupil.new()
@@ -57,6 +99,9 @@ pub fn School.serve(edit self, name: Name, reading: Reading, seed: Int) -> Serve
       and @pupils[name].open_item == result.item
       and @pupils[name].served_count == result.number
   }
+
+  claim @keeps_others(old self, name)
+  claim @pupils.has(name) == (old @pupils).has(name)
 
   edit pupil = @pupils.get(name) else fail Refusal.missing
   @clock.advance(reading)
@@ -85,7 +130,7 @@ pub fn School.answer(edit self, name: Name, number: Int, given: Int) -> Mark {
       }
   }
 
-  claim every other, earlier in old @pupils { other == name or identical(@pupils[other], earlier) }
+  claim @keeps_others(old self, name)
   claim if fails { identical(self, old self) }
 
   // A right answer never costs a pupil points, and a wrong one never earns any.
@@ -98,6 +143,10 @@ pub fn School.answer(edit self, name: Name, number: Int, given: Int) -> Mark {
 }
 
 pub fn School.reset(edit self, name: Name) {
+  claim succeeds == (old @pupils).has(name)
+  claim if succeeds { @pupils[name].is_fresh() } else { identical(self, old self) }
+  claim @keeps_others(old self, name)
+
   edit pupil = @pupils.get(name) else fail Refusal.missing
   pupil.reset()
 }
