@@ -21,6 +21,11 @@ pub type Stake = Int where 1 <= it <= 100
 // The answers that a rating is based on.
 pub data Tally { right: Size = 0, wrong: Size = 0 }
 
+pub spec fn Tally.has_counted(self, earlier: Tally, is_right: Bool) -> Bool {
+  @right == earlier.right + (if is_right { 1 } else { 0 })
+    and @wrong == earlier.wrong + (if is_right { 0 } else { 1 })
+}
+
 pub fn Tally.count(edit self, is_right: Bool) {
   if is_right { @right += 1 } else { @wrong += 1 }
 }
@@ -60,10 +65,17 @@ pub fn points(pupil: Rating, kind: Rating, is_right: Bool, stake: Stake) -> Int 
 // Rounds to the nearest point.
 fn share(stake: Stake, part: PerMille) -> Int { (stake * part + 500) / 1000 }
 
+// Elo's points, cut short only as far as it takes to keep the type in range too.
+pub spec fn traded_points(pupil: Rating, kind: Rating, is_right: Bool, stake: Stake) -> Int {
+  full = points(pupil, kind, is_right, stake)
+  if is_right { min(full, kind) } else { max(full, kind - 4000) }
+}
+
 // Moves points between a pupil and a type, and returns the pupil's change. Near the end of either
 // one's range, both changes are cut short, so that they still add to zero.
 fn trade(edit pupil: Rating, edit kind: Rating, is_right: Bool, stake: Stake) -> Int {
   claim pupil == old pupil + result and kind == old kind - result
+  claim result == traded_points(old pupil, old kind, is_right, stake)
   claim if is_right { 0 <= result <= stake } else { -stake <= result <= 0 }
 
   change = points(pupil, kind, is_right, stake).clamp(kind - max_rating, kind)

@@ -65,6 +65,15 @@ pub spec fn School.keeps_others(self, earlier: School, name: Name) -> Bool {
   }
 }
 
+// The range is written out, so that a change to Rating's fails a proof.
+pub proof fn ratings_are_in_range(school: School, name: Name, kind: Kind) {
+  claim 0 <= school.kinds.of(kind) <= 4000
+  claim if school.pupils.get(name) is some(pupil) {
+    0 <= pupil.rating <= 4000
+      and if pupil.skills.by_kind.get(kind) is some(skill) { 0 <= skill.rating <= 4000 }
+  }
+}
+
 pub fn School.new() -> School {
   claim result.pupils.is_empty()
   claim every kind: Kind { result.kinds.of(kind) == 1500 + 100 * Int(kind) }
@@ -136,6 +145,18 @@ pub fn School.answer(edit self, name: Name, number: Int, given: Int) -> Mark {
   // A right answer never costs a pupil points, and a wrong one never earns any.
   claim if succeeds {
     if result.is_right { result.change >= 0 } else { result.change <= 0 }
+  }
+
+  // The change and the pupil's rating in the type both go by the ratings just before this answer.
+  spec was = (old @pupils).get(name) else Pupil.new()
+  claim if succeeds {
+    kind_rating = (old @kinds).of(result.item.kind)
+    result.change
+        == ratings.traded_points(was.rating, kind_rating, result.is_right, was.tally.stake())
+      and @pupils[name].tally.has_counted(was.tally, result.is_right)
+      and @pupils[name].skills.has_recorded(
+        was.skills, result.item.kind, result.is_right, was.rating, kind_rating,
+      )
   }
 
   edit pupil = @pupils.get(name) else fail Refusal.missing

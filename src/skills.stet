@@ -16,8 +16,29 @@ pub Skills is Bytes
 
 pub fn Skills.new() -> Skills { Skills {} }
 
+// One answer has moved the skill in its type, and no other.
+pub spec fn Skills.has_recorded(
+  self,
+  earlier: Skills,
+  kind: Kind,
+  is_right: Bool,
+  overall: Rating,
+  kind_rating: Rating,
+) -> Bool {
+  was = earlier.by_kind.get(kind) else Skill { rating: overall, tally: Tally {} }
+  @by_kind.get(kind) is some(skill)
+    and skill.rating
+      == was.rating + ratings.points(was.rating, kind_rating, is_right, was.tally.stake())
+    and skill.tally.has_counted(was.tally, is_right)
+    and every other: Kind {
+      other == kind or @by_kind.get(other) == earlier.by_kind.get(other)
+    }
+}
+
 // Takes the ratings from before the answer. A first skill in a type starts at the overall rating.
 pub fn Skills.record(edit self, kind: Kind, is_right: Bool, overall: Rating, kind_rating: Rating) {
+  claim @has_recorded(old self, kind, is_right, overall, kind_rating)
+
   edit skill = @by_kind.get_or_insert(kind, Skill { rating: overall })
   skill.rating += ratings.points(skill.rating, kind_rating, is_right, skill.tally.stake())
   skill.tally.count(is_right)
