@@ -35,3 +35,13 @@ test "of two types that are equally weak, the earlier comes first" {
   skills.practice(:add_to_10, 1500, "w")
   expect skills.weakest(KindRatings.new()) == [:add_to_10, :subtract_to_10]
 }
+
+test "the weakest types go by the types' current ratings" {
+  var skills = Skills.new(), kinds = KindRatings.new(), other_pupil: Rating = 1500
+  skills.practice(:add_to_10, 1550, "w")
+  skills.practice(:subtract_to_10, 1600, "w")
+  expect skills.weakest(kinds) == [:subtract_to_10, :add_to_10]
+
+  _ = kinds.trade(:add_to_10, edit other_pupil, false, 96)
+  expect skills.weakest(kinds) == [:add_to_10, :subtract_to_10]
+}
