@@ -43,6 +43,12 @@ pub spec fn History.remembers(self, earlier: History, now: Moment) -> Bool {
   }
 }
 
+// The pupil has 1,000 items cooling down, or all of this kind's.
+pub spec fn History.has_none_free(self, kind: Kind, now: Moment) -> Bool {
+  @cooling_until.count((_, until) => now < until) >= 1000
+    or every question: Question { not kind.has(question) or @is_cooling(question, now) }
+}
+
 // Draws an item that isn't cooling down, and starts its window. Returns none if the kind has no
 // such item, or if the quota is used up.
 pub fn History.serve(edit self, kind: Kind, now: Moment, edit rng: random.Rng) -> Item? {
@@ -53,6 +59,18 @@ pub fn History.serve(edit self, kind: Kind, now: Moment, edit rng: random.Rng) -
   }
 
   claim @remembers(old self, now)
+
+  // A pupil only goes without if they have to, and that takes nothing from the other kinds.
+  claim if result is none {
+    (old self).has_none_free(kind, now) and every other: Kind {
+      @has_none_free(other, now) == (old self).has_none_free(other, now)
+    }
+  }
+
+  // No window starts but the item's.
+  claim every question, until in @cooling_until {
+    result?.question == question or (old @cooling_until).get(question) == until
+  }
 
   @cooling_until.retain((_, until) => now < until)
   if @cooling_until.size >= max_cooling { return none }

@@ -94,6 +94,10 @@ pub Question is Shown {
   fn text(self) -> Text { "{@left} {@operation.sign} {@right}" }
 }
 
+pub spec fn Kind.has(self, question: Question) -> Bool {
+  is_promised(self, question.left, question.operation, question.right)
+}
+
 pub type Item { pub readonly kind: Kind, pub readonly question: Question, pub readonly answer: Int }
   // The answer is correct. A division leaves no remainder.
   claim match @question.operation {
@@ -178,6 +182,9 @@ pub fn draw(
   is_allowed: pure fn(Question) -> Bool uses nothing,
 ) -> Item? {
   claim if result is some(item) { item.kind == kind and is_allowed(item.question) }
+  claim if result is none {
+    every question: Question { not kind.has(question) or not is_allowed(question) }
+  }
 
   for _ in 0..guesses {
     left = rng.between(kind.lefts.0, kind.lefts.1)
@@ -190,10 +197,28 @@ pub fn draw(
 
 pub fn Kind.items(self) -> List<Item> {
   claim every item in result { item.kind == self }
+  claim every question: Question {
+    if @has(question) {
+      any item in result { item.question == question }
+    }
+  }
 
   var items = List<Item>()
-  for left in @lefts.0..=@lefts.1 {
-    for right in @rights.0..=@rights.1 {
+  for left in @lefts.0..@lefts.1 + 1 {
+    invariant every question: Question {
+      if @has(question) and question.left < left {
+        any item in items { item.question == question }
+      }
+    }
+
+    for right in @rights.0..@rights.1 + 1 {
+      invariant every question: Question {
+        if @has(question)
+            and (question.left < left or (question.left == left and question.right < right)) {
+          any item in items { item.question == question }
+        }
+      }
+
       if Item.of(self, left, right) is some(item) { items.push(item) }
     }
   }

@@ -4,7 +4,7 @@ must only panic explicitly
 import bytes { Bytes }
 import random
 import ./history { History }
-import ./items { Item }
+import ./items { Item, Kind }
 import ./levels
 import ./ratings { KindRatings, Rating, Tally }
 import ./refusal { Refusal }
@@ -37,6 +37,12 @@ pub spec fn Pupil.is_fresh(self) -> Bool {
     and @open_item is none
 }
 
+pub spec fn Pupil.has_to_wait(self, kinds: KindRatings, now: Moment) -> Bool {
+  every kind: Kind {
+    not levels.suits(kind, @rating, kinds) or @history.has_none_free(kind, now)
+  }
+}
+
 // Serves a new item. If the last one is still open it's dropped, since to send it again would be a
 // repeat.
 pub fn Pupil.serve(edit self, kinds: KindRatings, now: Moment, seed: Int) -> Served {
@@ -50,6 +56,7 @@ pub fn Pupil.serve(edit self, kinds: KindRatings, now: Moment, seed: Int) -> Ser
       and @served_count == old @served_count + 1
   }
 
+  claim if fails { (old self).has_to_wait(kinds, now) }
   claim @history.remembers(old @history, now)
   claim @rating == old @rating and @tally == old @tally and identical(@skills, old @skills)
   claim if fails {
@@ -58,8 +65,12 @@ pub fn Pupil.serve(edit self, kinds: KindRatings, now: Moment, seed: Int) -> Ser
 
   var rng = random.new(seed), candidates = levels.suitable_kinds(@rating, kinds)
   rng.shuffle(edit candidates)
-  for kind in candidates {
+  for at, kind in candidates {
     invariant @history.remembers(old @history, now)
+    invariant every tried in candidates[..at] { (old @history).has_none_free(tried, now) }
+    invariant every other: Kind {
+      @history.has_none_free(other, now) == (old @history).has_none_free(other, now)
+    }
 
     item = @history.serve(kind, now, edit rng) else continue
     @served_count += 1

@@ -99,6 +99,11 @@ pub fn School.serve(edit self, name: Name, reading: Reading, seed: Int) -> Serve
         == @clock.now + history.promised_window(result.item.kind)
   }
 
+  // An enrolled pupil is only refused if no item that suits them is free.
+  claim if fails and (old @pupils).get(name) is some(pupil) {
+    pupil.has_to_wait(@kinds, @clock.now)
+  }
+
   // Those windows go by the time of this request.
   claim if (old @pupils).has(name) { @clock == (old @clock).advanced(reading) }
 
