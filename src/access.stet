@@ -20,6 +20,12 @@ pub fn tokens_from_env() -> Tokens {
 
 // Checks a connection's first line, which is `TABLET token` or `TEACHER token`.
 pub fn sign_in(socket: net.Conn, line: [u8], tokens: Tokens) -> Role? {
+  // A role is only given for a token that was found in that role's own list.
+  claim if result is some(role) {
+    last auth_throttle.verify_token_text(_, _, known) returned :valid(_)
+      and identical(known, if role is :teacher { tokens.teachers } else { tokens.tablets })
+  }
+
   match (try line.utf8()).words().list() {
     ["TABLET", token] if is_valid(socket, token, tokens.tablets) => :tablet
     ["TEACHER", token] if is_valid(socket, token, tokens.teachers) => :teacher

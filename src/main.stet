@@ -15,6 +15,12 @@ import ./school { School }
 import ./school_clock { Stopwatch }
 import ./talk { Engine }
 
+// The only way to the school is through the function that checks the connection's role.
+claim never uses state_machine.execute except [talk.respond]
+claim never uses state_machine.look_up except [talk.respond]
+claim never uses state_machine.call_all except [state_machine.execute, state_machine.look_up]
+claim never uses talk.respond except [talk.handle_connection]
+
 data Options is cli.Cli {
   listen: net.Address,  // where tablets and teachers connect
   data: cli.File?,      // the folder that holds ratings and history (data by default)

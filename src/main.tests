@@ -133,6 +133,33 @@ test "a tablet can't make a teacher's requests" {
   })
 }
 
+test "a request that's denied changes nothing, and doesn't say whether the pupil exists" {
+  with_ann(() => {
+    answer_wrongly("ann")
+    reports = ["PUPILS", "RATINGS ann"].map(request => send("teacher", request))
+    for verb in ["ENROLL", "RESET", "RATINGS", "WEAKEST"] {
+      for name in ["ann", "bo"] { expect send("tablet", "{verb} {name}") == "ERR denied" }
+    }
+
+    expect ["PUPILS", "RATINGS ann"].map(request => send("teacher", request)) == reports
+  })
+}
+
+test "a token is never logged or saved" {
+  with_server(() => {
+    since = checkpoint()
+    sign_in_teacher("teacher")
+    sign_in_tablet("tablet")
+    expect send("teacher", "ENROLL ann") == "OK"
+    answer_wrongly("ann")
+    expect send("tablet", "TEACHER {teacher_token}") == "ERR unknown"
+    send_sigterm()
+    for token in [teacher_token, tablet_token] {
+      expect since.places_reached(token).is_empty() and scenarios.count_files_containing(token) == 0
+    }
+  })
+}
+
 test "a client has ten seconds to sign in, and may then be idle for a lesson" {
   with_server(() => {
     sign_in_teacher("teacher")

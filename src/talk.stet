@@ -27,6 +27,9 @@ pub fn handle_connection(
   tokens: access.Tokens,
   stopwatch: Stopwatch,
 ) {
+  // No request is run before a sign-in, or with any role but the one that it gave.
+  claim before respond(role, _, _) { last access.sign_in returned given and given == role }
+
   first_line = read_request(edit connection)
   role = access.sign_in(connection.socket, first_line, tokens)
     else return connection.send("{Refusal.token.reply()}\n")
