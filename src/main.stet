@@ -10,6 +10,7 @@ import server/listener
 import server/state_machine
 import ./access
 import ./commands
+import ./privacy
 import ./queries
 import ./school { School }
 import ./school_clock { Stopwatch }

@@ -63,22 +63,34 @@ pub fn Pupil.serve(edit self, kinds: KindRatings, now: Moment, seed: Int) -> Ser
     @open_item == old @open_item and @served_count == old @served_count
   }
 
-  var rng = random.new(seed), candidates = levels.suitable_kinds(@rating, kinds)
+  item = serve_suitable(edit @history, @rating, kinds, now, seed) else fail Refusal.wait
+  @served_count += 1
+  @open_item = item
+  Served { number: @served_count, item }
+}
+
+// Tries the types that suit a rating, in a random order. It isn't given the whole pupil, so that
+// the choice can't depend on what's only for teachers.
+fn serve_suitable(
+  edit served: History,
+  rating: Rating,
+  kinds: KindRatings,
+  now: Moment,
+  seed: Int,
+) -> Item? {
+  var rng = random.new(seed), candidates = levels.suitable_kinds(rating, kinds)
   rng.shuffle(edit candidates)
   for at, kind in candidates {
-    invariant @history.remembers(old @history, now)
-    invariant every tried in candidates[..at] { (old @history).has_none_free(tried, now) }
+    invariant served.remembers(old served, now)
+    invariant every tried in candidates[..at] { (old served).has_none_free(tried, now) }
     invariant every other: Kind {
-      @history.has_none_free(other, now) == (old @history).has_none_free(other, now)
+      served.has_none_free(other, now) == (old served).has_none_free(other, now)
     }
 
-    item = @history.serve(kind, now, edit rng) else continue
-    @served_count += 1
-    @open_item = item
-    return Served { number: @served_count, item }
+    if served.serve(kind, now, edit rng) is some(item) { return item }
   }
 
-  fail Refusal.wait
+  none
 }
 
 // Marks an answer to the open item, and trades points with its type.

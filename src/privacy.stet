@@ -1,0 +1,36 @@
+// Proves that a tablet's replies don't give away what's only for teachers. Nothing calls this.
+import ./commands { Command }
+import ./pupil { Pupil }
+import ./refusal { Refusal }
+import ./school { Name, School }
+
+// Two schools give a tablet the same reply or refusal, however their other pupils differ, and
+// whatever this pupil's ratings in each type are.
+pub fn keeps_reports_from_tablets(edit one: School, edit other: School, command: Command) -> Bool
+    fails nothing {
+  proved require command is :next(_, _, _) | :answer(_, _, _)
+  proved require identical(one.kinds, other.kinds) and one.clock == other.clock
+  proved require differ_only_in_skills(
+    one.pupils.get(command.pupil()),
+    other.pupils.get(command.pupil()),
+  )
+  claim result
+
+  reply(edit one, command) == reply(edit other, command)
+}
+
+spec fn differ_only_in_skills(one: Pupil?, other: Pupil?) -> Bool {
+  a = one else return other is none
+  b = other else return false
+  a.rating == b.rating
+    and a.tally == b.tally
+    and identical(a.history, b.history)
+    and a.served_count == b.served_count
+    and a.open_item == b.open_item
+}
+
+type Reply = answered(Text) | refused(Refusal)
+
+fn reply(edit school: School, command: Command) -> Reply {
+  :answered(commands.run(edit school, command) catch refusal { return :refused(refusal) })
+}
