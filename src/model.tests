@@ -1,0 +1,232 @@
+// A plain school, written from README.md and NOTES.md, says what each reply has to be. It sees only
+// the lines that a client does, so it also covers the parsing and wording around the proved rules.
+import bytes
+import ./commands
+import ./protocol
+import ./queries
+import ./school { School }
+import ./school_clock { Reading }
+import ./test_pupil
+
+// The real rules, without the network or the disk.
+type Server { school: School = School.new(), reading: Reading, seed: Int }
+
+fn Server.send(edit self, line: Str) -> Text {
+  @seed += 1
+  {
+    match protocol.parse(line.bytes, @reading, @seed) {
+      :command(command) => commands.run(edit @school, command)
+      :query(query) => queries.run(@school, query)
+    }
+  } catch refusal {
+    refusal.reply()
+  }
+}
+
+// Starts again from a snapshot, after a stop of this length.
+fn Server.restart(edit self, stop: Duration) {
+  @school = bytes.try_decode<School>(bytes.encode(@school)) else panic("unreadable")
+  @reading = Reading { start_date: @reading.start_date + @reading.uptime + stop, uptime: 0s }
+}
+
+// `size` is the number of items, or 1000 if there are at least that many.
+table ItemType         | window: Duration | size: Int {
+  add_to_10            | 5m               | 45
+  subtract_to_10       | 5m               | 54
+  add_to_20            | 10m              | 90
+  subtract_to_20       | 10m              | 90
+  add_2_digit          | 24h              | 1000
+  subtract_2_digit     | 24h              | 1000
+  tables_to_5          | 5m               | 48
+  add_carrying         | 24h              | 1000
+  subtract_borrowing   | 24h              | 1000
+  tables_to_12         | 10m              | 84
+  division_facts       | 10m              | 132
+  add_3_digit          | 24h              | 1000
+  subtract_3_digit     | 24h              | 1000
+  short_multiplication | 24h              | 1000
+  short_division       | 24h              | 1000
+  long_multiplication  | 24h              | 1000
+}
+
+type Score { rating: Int, right: Int = 0, wrong: Int = 0 }
+
+// Elo's formula, with the chance in thousandths and the change rounded to a point.
+fn Score.points(self, opponent: Int, is_right: Bool) -> Int {
+  chance = (1000.0 / (1.0 + F64(10).pow(F64(opponent - @rating) / 400.0))).round()
+  surprise = if is_right { 1000.0 - chance } else { -chance }
+  stake = max(96 - @right - @wrong, 24)
+  (F64(stake) * surprise / 1000.0).round().to_int_clamped(-@rating, 4000 - @rating)
+}
+
+fn Score.record(edit self, change: Int, is_right: Bool) {
+  @rating += change
+  if is_right { @right += 1 } else { @wrong += 1 }
+}
+
+fn Score.line(self, label: Str) -> Text { "{label} {@rating} {@right} {@wrong}" }
+
+type SentItem { item_type: ItemType, question: Text, answer: Int, at: Duration }
+
+type PlainPupil {
+  overall: Score = Score { rating: 2000 },
+  by_type: Map<ItemType, Score> = Map(),
+  sent: List<SentItem> = [],
+  is_last_open: Bool = false,
+}
+
+type PlainSchool {
+  pupils: Map<Text, PlainPupil> = Map(),
+  ratings: Map<ItemType, Int> = Map.of(ItemType.all, each => (each, 1500 + 100 * Int(each))),
+  now: Duration = 0s,
+  has_run_out: Bool = false,  // These two show that a test got as far as each kind of wait.
+  has_met_quota: Bool = false,
+}
+
+fn PlainSchool.enroll(edit self, name: Str) -> Text {
+  if @pupils.has(name) { return "ERR exists" }
+  @pupils[name] = PlainPupil {}
+  "OK"
+}
+
+fn PlainSchool.reset(edit self, name: Str) -> Text {
+  edit pupil = @pupils.get(name) else return "ERR missing"
+  pupil = PlainPupil { sent: pupil.sent }
+  "OK"
+}
+
+// Items are random, so this checks the reply to NEXT and doesn't predict it.
+fn PlainSchool.check_next(edit self, name: Str, reply: Str) {
+  edit pupil = @pupils.get(name) else {
+    expect reply == "ERR missing"
+    return
+  }
+
+  distances = ItemType.all.map(each => (pupil.overall.rating - 200 - @ratings[each]).abs())
+  suitable =
+    ItemType.all.filter(each => distances.all(other => distances[Int(each)] <= other + 150))
+  cooling = pupil.sent.filter(item => @now - item.at < item.item_type.window)
+  is_used_up = suitable.all(each => cooling.count(item => item.item_type == each) == each.size)
+  expect (reply == "ERR wait") == (is_used_up or cooling.size == 1000)
+  if is_used_up { @has_run_out = true }
+  if cooling.size == 1000 { @has_met_quota = true }
+  if reply == "ERR wait" { return }
+
+  seen = test_pupil.read_item(reply)
+  item_type = ItemType.from_name(seen.kind) else panic("not a type")
+  expect suitable.has(item_type) and seen.number == pupil.sent.size + 1
+  expect cooling.all(item => item.question != seen.question)
+  pupil.sent.push(SentItem { item_type, question: seen.question, answer: seen.answer, at: @now })
+  pupil.is_last_open = true
+}
+
+fn PlainSchool.answer(edit self, name: Str, number: Int, given: Int) -> Text {
+  edit pupil = @pupils.get(name) else return "ERR missing"
+  if not pupil.is_last_open or number != pupil.sent.size { return "ERR stale" }
+  pupil.is_last_open = false
+
+  item = pupil.sent[number - 1]
+  is_right = given == item.answer
+  opponent = @ratings[item.item_type]
+  edit in_type = pupil.by_type.get_or_insert(item.item_type, Score { rating: pupil.overall.rating })
+  in_type.record(in_type.points(opponent, is_right), is_right)
+
+  change = pupil.overall.points(opponent, is_right).clamp(opponent - 4000, opponent)
+  pupil.overall.record(change, is_right)
+  @ratings[item.item_type] = opponent - change
+  "OK {if is_right { "right" } else { "wrong" }} {item.answer} {change} {pupil.overall.rating}"
+}
+
+fn listing(lines: List<Text>) -> Text { (["OK {lines.size}"] + lines).join("\n") }
+
+fn PlainSchool.check_reports(self, edit server: Server) {
+  expect server.send("PUPILS")
+    == listing(@pupils.keys().sorted().map(name => "{name} {@pupils[name].overall.rating}"))
+  expect server.send("TYPES")
+    == listing(ItemType.all.map(each => "{each.name} {@ratings[each]} {each.window.seconds()}"))
+
+  for name, pupil in @pupils {
+    answered = ItemType.all.filter(each => pupil.by_type.has(each))
+    lines = answered.map(each => pupil.by_type[each].line(each.name))
+    expect server.send("RATINGS {name}") == listing([pupil.overall.line("overall")] + lines)
+
+    weakest = answered
+      .filter(each => pupil.by_type[each].wrong > 0)
+      .sorted_by(each => pupil.by_type[each].rating - @ratings[each])
+    expect server.send("WEAKEST {name}")
+      == listing(weakest.first_items(3).map(each => pupil.by_type[each].line(each.name)))
+  }
+}
+
+type Who = ann | bo | cy  // cy isn't enrolled at first.
+
+type Step =
+  | enroll(Who)
+  | reset(Who)
+  | next(Who)
+  | answer(Who, is_late: Bool, is_right: Bool)
+  | practice(Who, count: u8, wrong_in_four: u8)
+  | pass_time(seconds: u16)
+  | restart(after_minutes: u16)
+
+// Takes a step in both schools.
+fn PlainSchool.take_step(edit self, edit server: Server, step: Step) {
+  match step {
+    :enroll(who) => expect server.send("ENROLL {who.name}") == @enroll(who.name)
+    :reset(who) => expect server.send("RESET {who.name}") == @reset(who.name)
+    :next(who) => @check_next(who.name, server.send("NEXT {who.name}"))
+    :answer(who, is_late, is_right) => {
+      number = (@pupils.get(who.name)?.sent.size else 0) - (if is_late { 1 } else { 0 })
+      correct = @pupils.get(who.name)?.sent.last()?.answer else 0
+      given = if is_right { correct } else { correct + 1 }
+      expect server.send("ANSWER {who.name} {number} {given}") == @answer(who.name, number, given)
+    }
+    :practice(who, count, wrong_in_four) => for turn in 0..Int(count) {
+      @take_step(edit server, :next(who))
+      @take_step(edit server, :answer(who, false, turn % 4 >= wrong_in_four % 5))
+    }
+    :pass_time(seconds) => {
+      @now += 1s * seconds
+      server.reading.uptime += 1s * seconds
+    }
+    :restart(after_minutes) => {
+      @now += 1m * after_minutes
+      server.restart(1m * after_minutes)
+    }
+  }
+}
+
+fn play(steps: [Step], seed: Int) -> PlainSchool {
+  reading = Reading { start_date: Moment.from_seconds(1_800_000_000), uptime: 0s }
+  var server = Server { reading, seed }, plain = PlainSchool {}
+  for step in [Step.enroll(:bo), :enroll(:ann)] + steps {
+    plain.take_step(edit server, step)
+    plain.check_reports(edit server)
+  }
+
+  plain
+}
+
+type Steps = List<Step> where it.size <= 16
+
+test "every reply agrees with a plain school's" (steps: Steps, seed: u32) { _ = play(steps, seed) }
+
+test "over two long days, they agree on every type, on waiting and on the quota" {
+  day: List<Step> = [
+    :practice(:ann, 250, 0),
+    :practice(:bo, 250, 4),
+    :pass_time(299),
+    :practice(:bo, 10, 4),
+    :pass_time(1),
+    :practice(:bo, 250, 1),
+    :restart(10),
+  ]
+    + List.filled(5, Step.practice(:ann, 250, 0))
+    + [:reset(:bo), :restart(24 * 60)]
+
+  plain = play(day + day, 1)
+  expect plain.has_run_out and plain.has_met_quota
+  expect ItemType.all.all(
+    each => plain.pupils.any((_, pupil) => pupil.sent.any(item => item.item_type == each))
+  )
+}
