@@ -98,6 +98,14 @@ test "a line that isn't a request closes the connection, and the lines after it 
   })
 }
 
+test "a line may have 256 bytes, and may end in CR LF" {
+  with_ann(() => {
+    expect send("teacher", "PUPILS\r") == "OK 1\nann 2000"
+    expect send("teacher", "PUPILS".pad_end(256)) == "OK 1\nann 2000"
+    expect send("teacher", "PUPILS".pad_end(257)) == "ERR too_long"
+  })
+}
+
 test "a shutdown doesn't wait for an idle client" {
   with_server(() => {
     sign_in_teacher("client")
@@ -169,6 +177,27 @@ test "a client has ten seconds to sign in, and may then be idle for a lesson" {
 
     wait(50m, jumps: 5)
     expect send("teacher", "PUPILS") == "OK 0"
+  })
+}
+
+test "a client that has signed in is closed after an hour of silence" {
+  with_ann(() => {
+    wait(59m, jumps: 5)
+    expect not write_bytes("tablet", "", 1s).is_closed()
+    wait(1m, jumps: 2)
+    expect write_bytes("tablet", "", 1s).is_closed()
+  })
+}
+
+test "each data folder holds a school of its own" {
+  with_ann(() => {
+    start(["--listen", "127.0.0.1:8090", "--data", "other"])
+    reconnect()
+    expect send("teacher", "PUPILS") == "OK 0"
+
+    start(["--listen", "127.0.0.1:8090", "--data", "data"])
+    reconnect()
+    expect send("teacher", "PUPILS") == "OK 1\nann 2000"
   })
 }
 
@@ -270,6 +299,24 @@ test "two tablets that ask for one pupil at once get different items" {
       simulate(only: [], () => tasks.map(["tablet", "other"], name => send(name, "NEXT ann")))
     words = replies.sorted().map(reply => reply.words().map(word => "{word}"))
     expect words[0][1] == "1" and words[1][1] == "2" and words[0][2..] != words[1][2..]
+  })
+}
+
+test "the type is picked at random among those that suit, and the item at random within it" {
+  with_ann(() => {
+    var counts = Map<Text, Int>(), first_items = Set<Text>()
+    for _ in 0..90 {
+      counts.increment(test_pupil.read_item(send("tablet", "NEXT ann")).kind)
+    }
+
+    expect counts.size == 3 and counts.all((_, count) => 15 <= count <= 45)
+
+    for index in 0..10 {
+      expect send("teacher", "ENROLL pupil-{index}") == "OK"
+      first_items.add(send("tablet", "NEXT pupil-{index}"))
+    }
+
+    expect first_items.size >= 8
   })
 }
 
@@ -413,5 +460,38 @@ test "every report is the same after a restart, from a snapshot or from the log"
     reconnect()
     expect requests.map(request => send("teacher", request)) == reports
     expect send("tablet", "ANSWER ann 6 {open.answer}").starts_with("OK right")
+  })
+}
+
+test "whatever fails, an enrollment or a reset is all or nothing, and a confirmed one is kept" {
+  with_ann(() => {
+    answer_wrongly("ann")
+    (request, report) = each(("ENROLL bo", "RATINGS bo"), ("RESET ann", "RATINGS ann"))
+    before = send("teacher", report)
+    reply = simulate(() => send("teacher", request))
+
+    reconnect()
+    after = send("teacher", report)
+    expect after == "OK 1\noverall 2000 0 0" or (after == before and reply != "OK")
+  })
+}
+
+test "when a reset races an answer, the pupil starts afresh, and the type moves only if it counted" {
+  with_ann(() => {
+    total = total_of_ratings()
+    item = test_pupil.read_item(send("tablet", "NEXT ann"))
+    requests = [("teacher", "RESET ann"), ("tablet", "ANSWER ann 1 {item.answer}")]
+    replies =
+      simulate(only: [], () => tasks.map(requests, ((name, request)) => send(name, request)))
+
+    expect replies[0] == "OK"
+    expect send("teacher", "RATINGS ann") == "OK 1\noverall 2000 0 0"
+    change = if replies[1] == "ERR stale" {
+      0
+    } else {
+      test_pupil.number(replies[1].words().list()[3])
+    }
+
+    expect total_of_ratings() == total - change
   })
 }

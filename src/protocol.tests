@@ -1,0 +1,27 @@
+fn parsed(line: [u8]) -> Request {
+  parse(line, Reading { start_date: Moment.epoch(), uptime: 0s }, 0)
+}
+
+test "a name is 1 to 32 small letters, digits, hyphens, underscores and dots" {
+  for name in ["a", "az09-_.", "a".repeat(32)] { expect parsed("ENROLL {name}") succeeds }
+  for name in ["", "a".repeat(33), "Ann", "zoë", "a/b", "a:b", "a\u{0}"] {
+    expect parsed("ENROLL {name}") fails :bad
+  }
+}
+
+test "an argument that's missing or extra is bad, and doesn't close the connection" {
+  for line in [
+    "NEXT ann", "ANSWER ann 1 2", "ENROLL ann", "RESET ann", "RATINGS ann", "WEAKEST ann",
+  ] {
+    expect parsed(line) succeeds
+    expect parsed("{line} 3") fails :bad
+    expect parsed(line.cut_last(' ').0) fails :bad
+  }
+
+  for line in ["PUPILS ann", "TYPES ann"] { expect parsed(line) fails :bad }
+}
+
+test "a line that isn't text, or that doesn't begin with a request, is unknown" {
+  expect parsed(concat(["NEXT ann", [0xff]])) fails :unknown
+  for line in ["", " ", "next ann", "NEXTann"] { expect parsed(line) fails :unknown }
+}
