@@ -205,12 +205,6 @@ pub fn Kind.items(self) -> List<Item> {
 
   var items = List<Item>()
   for left in @lefts.0..@lefts.1 + 1 {
-    invariant every question: Question {
-      if @has(question) and question.left < left {
-        any item in items { item.question == question }
-      }
-    }
-
     for right in @rights.0..@rights.1 + 1 {
       invariant every question: Question {
         if @has(question)

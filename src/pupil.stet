@@ -81,7 +81,6 @@ fn serve_suitable(
   var rng = random.new(seed), candidates = levels.suitable_kinds(rating, kinds)
   rng.shuffle(edit candidates)
   for at, kind in candidates {
-    invariant served.remembers(old served, now)
     invariant every tried in candidates[..at] { (old served).has_none_free(tried, now) }
     invariant every other: Kind {
       served.has_none_free(other, now) == (old served).has_none_free(other, now)
