@@ -2,6 +2,8 @@
 // it and checks that it comes back as it was. Tests of behavior and failures go in src/.
 import conns { Conns }
 import exec
+import file_details
+import io
 import net
 import settings
 import tasks
@@ -106,6 +108,11 @@ fn run_lesson(port: net.Port) {
   check_that(tablets.all(tablet => tablet.seen.size == items_each), "every pupil finishes")
 }
 
+fn is_private(path: Path) -> Bool {
+  details = file_details.metadata(path, false) else panic("a saved file is missing")
+  (details.mode & 0o077) == 0
+}
+
 fn main() {
   port = settings.port("PORT") else panic("PORT isn't set")
   server = start_server(port)
@@ -126,4 +133,10 @@ fn main() {
   restarted = start_server(port)
   check_that(all_ratings(port) == after, "ratings survive a kill")
   check_that(exec.stop(restarted, :term, 30s) is :exited(0), "the server stops cleanly")
+
+  saved = io.list_names("data")
+  check_that(
+    saved.size > 0 and is_private("data") and saved.all(name => is_private("data/{name}")),
+    "the machine's other users can't read what's saved",
+  )
 }
