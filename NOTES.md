@@ -1,6 +1,9 @@
 # Notes
 
 ## Open questions
+- **Can the machine's date be trusted?** Only the date can say how long a stop lasted, and it's
+  believed. So one that has been set forward ends windows early at the next start, against rule 1.
+  Not counting stops would close that gap, but a night with the server off would then end no window.
 - **Does a pupil have one rating or several?** SPEC.md speaks of both. A pupil has one overall
   rating, which chooses their items and trades points with the item types. They also have a rating
   in each type that they've answered, which is only for the teacher's reports.
@@ -20,7 +23,8 @@
 
 ## Other rules
 - Ratings run from 0 to 4000. A pupil starts at 2000, and the types at 1500 to 3000, 100 apart.
-- An answer moves at most 96 points at first. That falls by one with each answer, down to 24.
+- An answer moves at most 96 points at first. That falls by one with each answer, down to 24. The
+  chance of a right answer is rounded to a thousandth, and the change to a point.
 - If a change would take the pupil or the type out of range, both changes are cut short.
 - Since points are only traded, a rating places a pupil within this school. A whole school that
   improves shows as types whose ratings fall.
@@ -29,9 +33,9 @@
 - When every item that suits a pupil is cooling down, they wait, and aren't given an unsuitable one.
 - Items are the same if they read the same, so `3 + 4` and `4 + 3` differ.
 - A window starts when the item is served, whether or not it's answered. `NEXT` drops an unanswered
-  item at no cost, and never sends it again within its window.
-- A change of the machine's date has no effect while the server runs. Only the date can say how long
-  a stop lasted, so a date that has been set forward ends windows early at the next start.
+  item at no cost, and never sends it again within its window. After `ERR wait` it's still open.
+- A change of the machine's date has no effect while the server runs. If it's set back, stops don't
+  count toward windows until it has caught up with the server's own clock.
 - A pupil's rating in a type starts at their overall rating when they first answer it, and then
   moves by the same formula, without taking points from the type.
 - The weakest types are those in which the pupil's rating has the least lead over the type's, among
