@@ -476,7 +476,7 @@ test "whatever fails, an enrollment or a reset is all or nothing, and a confirme
   })
 }
 
-test "when a reset races an answer, the pupil starts afresh, and the type moves only if it counted" {
+test "a reset that races an answer leaves a fresh pupil, and the type moves only if it counted" {
   with_ann(() => {
     total = total_of_ratings()
     item = test_pupil.read_item(send("tablet", "NEXT ann"))
