@@ -292,6 +292,38 @@ test "the time for which the server was stopped counts toward a window, and no m
   })
 }
 
+// A machine that wakes from sleep looks the same, since its steady clock stood still meanwhile.
+test "a date that moved forward while the server ran doesn't end windows at the next start" {
+  with_ann(() => {
+    move_clock(16h)
+    served = small_items("ann")
+    if each(true, false) { send_sigterm() } else { power_loss() }
+    start([])
+    reconnect()
+    wait(9m, jumps: 2)
+    for _ in 0..20 { expect send("tablet", "NEXT ann").contains("add_2_digit") }
+
+    wait(1m, jumps: 2)
+    expect Set.of(small_items("ann")) == Set.of(served)
+  })
+}
+
+test "a date that was set forward between the last item and a shutdown doesn't end windows" {
+  with_ann(() => {
+    served = small_items("ann")
+    if each(true, false) { start([]) }  // Then this run serves no item.
+    move_clock(16h)
+    send_sigterm()
+    wait(9m, jumps: 2)
+    start([])
+    reconnect()
+    for _ in 0..20 { expect send("tablet", "NEXT ann").contains("add_2_digit") }
+
+    wait(1m, jumps: 2)
+    expect Set.of(small_items("ann")) == Set.of(served)
+  })
+}
+
 test "two tablets that ask for one pupil at once get different items" {
   with_ann(() => {
     sign_in_tablet("other")
