@@ -324,6 +324,70 @@ test "a date that was set forward between the last item and a shutdown doesn't e
   })
 }
 
+// What can happen to the machine. The date never moves forward between the last that the server
+// saved and its next start, since that looks just like a longer stop.
+type Event =
+  | lesson
+  | lesson_then_power_failure(off_seconds: u8)
+  | pause(seconds: u8)
+  | date_moves(forward: Bool, hours: u8)
+  | shutdown(off_seconds: u8, date_set_back_hours: u8?)
+
+type Events = List<Event> where it.size <= 6
+
+// Checks some of ann's items against the real time at which she last had each.
+fn have_lesson(edit last_seen_ms: Map<Text, Int>) {
+  reply = write_bytes_until(
+    "tablet",
+    "NEXT ann\n".repeat(40),
+    60s,
+    reply => reply.bytes().count(b => b == '\n') == 40,
+  )
+  now_ms = checkpoint().at
+  text = reply.bytes().utf8_lossy()
+  expect text.lines().size == 40
+  for line in text.lines() {
+    item = test_pupil.read_item(line)
+    window = if item.kind == "add_2_digit" { 24h } else { 10m }
+    if last_seen_ms.put(item.question, now_ms) is some(earlier) {
+      expect now_ms - earlier >= window.ms()
+    }
+  }
+}
+
+fn start_after(off: Duration) {
+  wait(off, jumps: 2)
+  start([])
+  reconnect()
+}
+
+test "however dates and stops are mixed, no item comes back early in real time" (events: Events) {
+  set_time_limit(120s)
+  with_ann(() => {
+    var last_seen_ms = Map<Text, Int>()
+    have_lesson(edit last_seen_ms)
+    for event in events {
+      match event {
+        :lesson => have_lesson(edit last_seen_ms)
+        :lesson_then_power_failure(off_seconds) => {
+          have_lesson(edit last_seen_ms)
+          power_loss()
+          start_after(1s * off_seconds)
+        }
+        :pause(seconds) => wait(1s * seconds, jumps: 2)
+        :date_moves(forward, hours) => move_clock((if forward { 1h } else { -1h }) * hours)
+        :shutdown(off_seconds, date_set_back_hours) => {
+          send_sigterm()
+          if date_set_back_hours is some(hours) { move_clock(-1h * hours) }
+          start_after(1s * off_seconds)
+        }
+      }
+    }
+
+    have_lesson(edit last_seen_ms)
+  })
+}
+
 test "two tablets that ask for one pupil at once get different items" {
   with_ann(() => {
     sign_in_tablet("other")
