@@ -1,9 +1,14 @@
 # Notes
 
 ## Open questions
-- **Can the machine's date be trusted?** Only the date can say how long a stop lasted, and it's
-  believed. So one that has been set forward ends windows early at the next start, against rule 1.
-  Not counting stops would close that gap, but a night with the server off would then end no window.
+- **Can the date be trusted while the server is stopped?** Only the date can say how long a stop
+  lasted, and it's believed. So setting it forward during a stop, or between the last item and a
+  crash, ends windows early, against rule 1. Not counting stops would close that gap, but a night
+  with the server off would then end no window.
+- **Should stops count while the date is behind the server's own clock?** They don't, because such a
+  date may be put right during the stop. So after one lesson on a date that's a year ahead, only
+  running time counts for over a year, and a server that's off at night has windows of several days.
+  Counting them would instead end every window early, once, when a past date is put right.
 - **Does a pupil have one rating or several?** SPEC.md speaks of both. A pupil has one overall
   rating, which chooses their items and trades points with the item types. They also have a rating
   in each type that they've answered, which is only for the teacher's reports.
@@ -34,8 +39,9 @@
 - Items are the same if they read the same, so `3 + 4` and `4 + 3` differ.
 - A window starts when the item is served, whether or not it's answered. `NEXT` drops an unanswered
   item at no cost, and never sends it again within its window. After `ERR wait` it's still open.
-- A change of the machine's date has no effect while the server runs. If it's set back, stops don't
-  count toward windows until it has caught up with the server's own clock.
+- A change of the machine's date while the server runs ends no window, and nor does time for which
+  the machine sleeps. A stop counts for as long as the date moved between the shutdown and the next
+  start. After a crash, it's timed from the last `NEXT`.
 - A pupil's rating in a type starts at their overall rating when they first answer it, and then
   moves by the same formula, without taking points from the type.
 - The weakest types are those in which the pupil's rating has the least lead over the type's, among

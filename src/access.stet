@@ -41,5 +41,6 @@ pub fn Role.may_send(self, request: Request) -> Bool {
   match request {
     :command(:next(_, _, _) | :answer(_, _, _)) => true
     :command(:enroll(_) | :reset(_)) | :query(_) => self is :teacher
+    :command(:stop(_)) => false
   }
 }

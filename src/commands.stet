@@ -11,12 +11,14 @@ pub type Command =
   | next(name: Name, reading: Reading, seed: Int)
   | answer(name: Name, number: Int, given: Int)
   | reset(name: Name)
+  | stop(reading: Reading)  // The server sends this itself, as it shuts down.
 
 pub Command is Bytes
 
-pub spec fn Command.pupil(self) -> Name {
+pub spec fn Command.pupil(self) -> Name? {
   match self {
     :enroll(name) | :next(name, _, _) | :answer(name, _, _) | :reset(name) => name
+    :stop(_) => none
   }
 }
 
@@ -24,7 +26,11 @@ pub spec fn Command.pupil(self) -> Name {
 pub fn run(edit school: School, command: Command) -> Text fails Refusal {
   // Every change comes through here, so no command can get around School's rules.
   claim school.keeps_windows(old school) and school.reopens_no_item(old school)
-  claim school.keeps_others(old school, command.pupil())
+  claim match command.pupil() {
+    some(name) => school.keeps_others(old school, name)
+    none => identical(school.pupils, (old school).pupils)
+  }
+
   claim command is :answer(_, _, _) or identical(school.kinds, (old school).kinds)
   claim command is :answer(_, _, _) | :reset(_) or school.keeps_pupils_ratings(old school)
 
@@ -44,6 +50,10 @@ pub fn run(edit school: School, command: Command) -> Text fails Refusal {
     }
     :reset(name) => {
       school.reset(name)
+      "OK"
+    }
+    :stop(reading) => {
+      school.stop(reading)
       "OK"
     }
   }

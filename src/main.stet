@@ -6,18 +6,19 @@ import cli
 import error
 import net
 import system
+import tasks
 import server/listener
 import server/state_machine
 import ./access
-import ./commands
+import ./commands { Command }
 import ./privacy
 import ./queries
 import ./school { School }
 import ./school_clock { Stopwatch }
 import ./talk { Engine }
 
-// The only way to the school is through the function that checks the connection's role.
-claim never uses state_machine.execute except [talk.respond]
+// A client's only way to the school is through the function that checks the connection's role.
+claim never uses state_machine.execute except [talk.respond, record_stop]
 claim never uses state_machine.look_up except [talk.respond]
 claim never uses state_machine.call_all except [state_machine.execute, state_machine.look_up]
 claim never uses talk.respond except [talk.handle_connection]
@@ -38,6 +39,21 @@ fn serve(address: net.Address, tokens: access.Tokens) {
     talk.send_goodbye,
   )
   if not has_listened { fail error.other("couldn't listen") }
+  record_stop(stopwatch)
+}
+
+// If this can't be saved, the next start times the stop from the last item, as after a crash.
+fn record_stop(stopwatch: Stopwatch) {
+  claim before state_machine.execute<School, Command, queries.Query, Text>(_, command) {
+    command is :stop(_)
+  }
+
+  _ = tasks.limit_waits(
+    2s,
+    () => state_machine.execute(Engine, :stop(stopwatch.reading())),
+  ) catch e {
+    Log.line("can't record the time of this stop: {e}")
+  }
 }
 
 fn main() {

@@ -117,6 +117,21 @@ test "a shutdown doesn't wait for an idle client" {
   })
 }
 
+test "a shutdown ends, and loses nothing, even if the disk is full or slow" {
+  with_ann(() => {
+    set_disk_fault(each(:full, :slow(3s)))
+    since = checkpoint()
+    send_sigterm()
+    expect since.exit_codes() == [0]
+    expect checkpoint().at - since.at < 30_000
+
+    set_disk_fault(:ok)
+    start([])
+    reconnect()
+    expect send("teacher", "PUPILS") == "OK 1\nann 2000"
+  })
+}
+
 test "a connection that doesn't begin with the right token is closed" {
   with_server(() => {
     since = checkpoint()

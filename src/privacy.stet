@@ -10,10 +10,8 @@ pub fn keeps_reports_from_tablets(edit one: School, edit other: School, command:
     fails nothing {
   proved require command is :next(_, _, _) | :answer(_, _, _)
   proved require identical(one.kinds, other.kinds) and one.clock == other.clock
-  proved require differ_only_in_skills(
-    one.pupils.get(command.pupil()),
-    other.pupils.get(command.pupil()),
-  )
+  proved require command.pupil() is some(name)
+    and differ_only_in_skills(one.pupils.get(name), other.pupils.get(name))
   claim result
 
   reply(edit one, command) == reply(edit other, command)

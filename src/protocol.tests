@@ -23,5 +23,5 @@ test "an argument that's missing or extra is bad, and doesn't close the connecti
 
 test "a line that isn't text, or that doesn't begin with a request, is unknown" {
   expect parsed(concat(["NEXT ann", [0xff]])) fails :unknown
-  for line in ["", " ", "next ann", "NEXTann"] { expect parsed(line) fails :unknown }
+  for line in ["", " ", "next ann", "NEXTann", "STOP"] { expect parsed(line) fails :unknown }
 }

@@ -25,7 +25,7 @@ pub type School {
 }
   // These also bind any method that's added later.
   claim every method { @keeps_windows(old self) and @reopens_no_item(old self) }
-  claim every method except [serve] { @clock == old @clock }
+  claim every method except [serve, stop] { @clock == old @clock }
   claim every method except [answer] { identical(@kinds, old @kinds) }
   claim every method except [answer, reset] { @keeps_pupils_ratings(old self) }
 
@@ -175,4 +175,13 @@ pub fn School.reset(edit self, name: Name) {
 
   edit pupil = @pupils.get(name) else fail Refusal.missing
   pupil.reset()
+}
+
+pub fn School.stop(edit self, reading: Reading) {
+  claim identical(@pupils, old @pupils)
+
+  // The clock moves as it would for a request, or not at all.
+  claim @clock == (old @clock).advanced(reading) or @clock.now == old @clock.now
+
+  @clock.stop(reading)
 }
