@@ -49,5 +49,6 @@
 - A reset clears the pupil's ratings, counts of answers and open item. It keeps their cooldown
   windows and item numbers, and gives no points back to the types.
 - A school holds 10,000 pupils. A pupil who has 1,000 items cooling down waits until one is free.
-- A connection is closed after 10 seconds of silence before it signs in, or an hour after.
+- A connection is closed after 10 seconds of silence before it signs in, or an hour after. It's
+  also closed if one line takes 30 seconds to arrive. A line with no end is never run.
 - The server won't start if a tablet's token is also a teacher's.

@@ -108,3 +108,27 @@ test "in one lesson each pupil finds their level, and no point is made or lost" 
   expect learners.sum(learner => learner.rating - 2000)
     == first_kind_total - test_pupil.ratings(report).values().sum()
 }
+
+test "a tablet that finds the server full is told so, and takes no other's place" {
+  clients = List.filled_by(8, i => client("{i}", 1000 + 10_000 * i, "TABLET b{token}\n"))
+  var heard = Map<Text, List<Text>>()
+  _ = with_peers(
+    22m,
+    [],
+    clients,
+    (event, received) => {
+      var steps = List<Step>()
+      while test_peers.read_line(edit received) is some(line) {
+        reply = line.utf8_lossy()
+        heard.get_or_insert(event.peer, []).push(reply)
+        if reply == "OK" { steps.push(test_peers.send(100_000, "NEXT nobody\n")) }
+      }
+
+      steps
+    },
+    () => main.main(),
+  )
+
+  for i in 0..6 { expect heard["{i}"] == ["OK", "ERR missing"] }
+  for i in 6..8 { expect heard["{i}"] == ["ERR busy"] }
+}

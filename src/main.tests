@@ -204,6 +204,22 @@ test "a client that has signed in is closed after an hour of silence" {
   })
 }
 
+test "a request that's cut short isn't run, and one that stalls is closed after 30 seconds" {
+  with_ann(() => {
+    answer_wrongly("ann")
+    report = send("teacher", "RATINGS ann")
+    for name in ["dropped", "stalled"] {
+      sign_in_teacher(name)
+      expect not write_bytes(name, "RESET ann", 1s).is_closed()
+    }
+
+    close("dropped")
+    expect not write_bytes("stalled", "", 28s).is_closed()
+    expect write_bytes("stalled", "", 2s).is_closed()
+    expect send("teacher", "RATINGS ann") == report
+  })
+}
+
 test "each data folder holds a school of its own" {
   with_ann(() => {
     start(["--listen", "127.0.0.1:8090", "--data", "other"])
