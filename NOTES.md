@@ -13,8 +13,16 @@
   rating, which chooses their items and trades points with the item types. They also have a rating
   in each type that they've answered, which is only for the teacher's reports.
 - **Who says which pupil is at a tablet?** The tablet does. Tablets and teachers sign in with
-  tokens, but pupils have no passwords, so a signed-in tablet can act for any enrolled pupil.
+  tokens, but pupils have no passwords, so a signed-in tablet can act for any enrolled pupil. It
+  can learn and lower their rating, or use up their 1,000 items, after which they wait for a day
+  even if they're reset. A password for each pupil would stop that.
+- **Should connections be kept for teachers?** None are, so tablets that fill the server shut
+  teachers out. With a hard limit of 1,024 open files, it holds 448 connections.
+- **What should happen when memory is short?** Every change gets `ERR down`, and reports still work.
+  It doesn't mend by itself, since only a pupil's own `NEXT` frees their ended windows. So the
+  machine needs the memory that README.md gives, or else the quota of 1,000 items has to be smaller.
 - **Should a pupil who has left be erased?** SPEC.md doesn't ask for it, so nobody is ever removed.
+  They stay in `PUPILS` and count toward the 10,000, and so does a mistyped name.
 
 ## Rules that must always hold
 1. No pupil is served the same item again within its type's cooldown window.
