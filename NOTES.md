@@ -1,40 +1,29 @@
 # Notes
 
 ## Open questions
-- **Can the date be trusted while the server is stopped?** Only the date can say how long a stop
-  lasted, and it's believed. So setting it forward during a stop, or between the last item and a
-  crash, ends windows early, against rule 1. Not counting stops would close that gap, but a night
-  with the server off would then end no window.
-- **Should stops count while the date is behind the server's own clock?** They don't, because such a
-  date may be put right during the stop. So after one lesson on a date that's a year ahead, only
-  running time counts for over a year, and a server that's off at night has windows of several days.
-  Counting them would instead end every window early, once, when a past date is put right.
-- **Does a pupil have one rating or several?** SPEC.md speaks of both. A pupil has one overall
-  rating, which chooses their items and trades points with the item types. They also have a rating
-  in each type that they've answered, which is only for the teacher's reports.
-- **Who says which pupil is at a tablet?** The tablet does. Tablets and teachers sign in with
-  tokens, but pupils have no passwords, so a signed-in tablet can act for any enrolled pupil. It
-  can learn and lower their rating, or use up their 1,000 items, after which they wait for a day
-  even if they're reset. A password for each pupil would stop that.
-- **Should connections be kept for teachers?** None are, so tablets that fill the server shut
-  teachers out. With a hard limit of 1,024 open files, it holds 448 connections.
-- **What should happen when memory is short?** Every change gets `ERR down`, and reports still work.
-  It doesn't mend by itself, since only a pupil's own `NEXT` frees their ended windows. So the
-  machine needs the memory that README.md gives, or else the quota of 1,000 items has to be smaller.
-- **Should a pupil who has left be erased?** SPEC.md doesn't ask for it, so nobody is ever removed.
-  They stay in `PUPILS` and count toward the 10,000, and so does a mistyped name.
+- **Should `ASSIGN` be allowed a longer line?** Like every request it has 256 bytes, which hold 6
+  names of the longest kind, or 25 of eight letters. A longer one gets `ERR too_long`, assigns
+  nothing and closes the connection. So a larger class takes several requests, and each of those is
+  all or none by itself.
 
 ## Rules that must always hold
-1. No pupil is served the same item again within its type's cooldown window.
+1. No pupil is served the same item again within its type's cooldown window. A stop counts
+   toward a window for as long as the date says that it lasted.
 2. After each answer, the pupil's rating change and the item type's change are whole numbers that
    add to zero.
 3. Every item's answer is correct, and is within its type's bounds.
 4. A rating never leaves its range.
 5. An item is marked at most once, and a right answer never costs a pupil points.
-6. Whatever the server has confirmed, be it an item served or a rating, survives a restart.
-7. Only a teacher can see a report or reset a pupil.
+6. Whatever the server has confirmed, be it an item served, a rating, or an assignment and its
+   progress, survives a restart.
+7. Only a teacher can see a report, reset a pupil, or set or remove an assignment.
+8. An assignment's right and wrong are exactly the marked answers to items served for it, and
+   together never exceed its count.
+9. An answer to an assigned item changes no overall rating and no type's rating.
 
 ## Other rules
+- A pupil has one overall rating, which chooses their ordinary items and trades points with the
+  types. They also have a rating in each type that they've answered, which is only for reports.
 - Ratings run from 0 to 4000. A pupil starts at 2000, and the types at 1500 to 3000, 100 apart.
 - An answer moves at most 96 points at first. That falls by one with each answer, down to 24. The
   chance of a right answer is rounded to a thousandth, and the change to a point.
@@ -43,20 +32,44 @@
   improves shows as types whose ratings fall.
 - The ideal type is rated 200 below the pupil, who then gets about three items in four right. A type
   suits if it's at most 150 further from that than the closest type is. One is picked at random.
-- When every item that suits a pupil is cooling down, they wait, and aren't given an unsuitable one.
+- When every item that's assigned to a pupil or suits them is cooling down, they wait, and aren't
+  given any other.
 - Items are the same if they read the same, so `3 + 4` and `4 + 3` differ.
 - A window starts when the item is served, whether or not it's answered. `NEXT` drops an unanswered
   item at no cost, and never sends it again within its window. After `ERR wait` it's still open.
 - A change of the machine's date while the server runs ends no window, and nor does time for which
   the machine sleeps. A stop counts for as long as the date moved between the shutdown and the next
   start. After a crash, it's timed from the last `NEXT`.
+- That date is believed. So setting it forward during a stop, or between the last item and a crash,
+  ends windows early.
+- Stops don't count while the date is behind the server's own clock. So after one lesson on a date
+  that's a year ahead, only running time counts for over a year.
 - A pupil's rating in a type starts at their overall rating when they first answer it, and then
   moves by the same formula, without taking points from the type.
 - The weakest types are those in which the pupil's rating has the least lead over the type's, among
   those that they've got wrong at least once. A tie goes to the type that `TYPES` lists first.
-- A reset clears the pupil's ratings, counts of answers and open item. It keeps their cooldown
-  windows and item numbers, and gives no points back to the types.
-- A school holds 10,000 pupils. A pupil who has 1,000 items cooling down waits until one is free.
+- A reset clears the pupil's ratings, counts of answers, assignments and open item. It keeps their
+  cooldown windows and item numbers, and gives no points back to the types.
+- An assignment is for 1 to 100 answers in one type, and is finished once that many are marked,
+  right or wrong. It then stays listed.
+- A pupil has at most one assignment in each type. `ASSIGN` replaces a finished one, and the new one
+  is their newest. It applies to all of its pupils or to none.
+- `NEXT` serves from the oldest unfinished assignment that has a free item, whatever the pupil's
+  level, and otherwise serves an ordinary item. Both share the windows, the numbers and the quota.
+- An answer counts only toward the assignment that its item was served for. `ASSIGN` and `UNASSIGN`
+  leave an open item open. If its assignment is removed, it's still marked as an assigned item, but
+  counts toward none, not even a new one in that type.
+- An answer to an assigned item leaves the pupil's overall counts and stake alone too. Their rating
+  and counts in that type move as usual.
+- A malformed request gets `ERR bad` even from a tablet that would be denied it.
+- A school holds 10,000 pupils. Nobody is ever removed, so that counts pupils who have left and
+  mistyped names. A pupil who has 1,000 items cooling down waits until one is free.
+- Tablets are trusted to name the pupil, so a signed-in tablet can act for any of them. It can learn
+  and lower their rating, do their assignments, or use up their 1,000 items.
+- No connections are kept for teachers, so tablets that fill the server shut them out. With a hard
+  limit of 1,024 open files, it holds 448 connections.
+- The machine needs the memory that README.md gives. When it's short, every change gets `ERR down`
+  and reports still work. That doesn't mend by itself.
 - A connection is closed after 10 seconds of silence before it signs in, or an hour after. It's
   also closed if one line takes 30 seconds to arrive. A line with no end is never run.
 - The server won't start if a tablet's token is also a teacher's.
