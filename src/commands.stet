@@ -2,6 +2,8 @@
 must only panic explicitly
 
 import bytes { Bytes }
+import ./assignments { Count }
+import ./items { Kind }
 import ./refusal { Refusal }
 import ./school { Name, School }
 import ./school_clock { Reading }
@@ -12,13 +14,15 @@ pub type Command =
   | answer(name: Name, number: Int, given: Int)
   | reset(name: Name)
   | stop(reading: Reading)  // The server sends this itself, as it shuts down.
+  | assign(names: Set<Name>, kind: Kind, count: Count)
 
 pub Command is Bytes
 
-pub spec fn Command.pupil(self) -> Name? {
+pub spec fn Command.is_for(self, pupil: Name) -> Bool {
   match self {
-    :enroll(name) | :next(name, _, _) | :answer(name, _, _) | :reset(name) => name
-    :stop(_) => none
+    :enroll(name) | :next(name, _, _) | :answer(name, _, _) | :reset(name) => name == pupil
+    :assign(names, _, _) => names.has(pupil)
+    :stop(_) => false
   }
 }
 
@@ -26,11 +30,11 @@ pub spec fn Command.pupil(self) -> Name? {
 pub fn run(edit school: School, command: Command) -> Text fails Refusal {
   // Every change comes through here, so no command can get around School's rules.
   claim school.keeps_windows(old school) and school.reopens_no_item(old school)
-  claim match command.pupil() {
-    some(name) => school.keeps_others(old school, name)
-    none => identical(school.pupils, (old school).pupils)
+  claim every name: Name {
+    command.is_for(name) or identical(school.pupils.get(name), (old school).pupils.get(name))
   }
 
+  claim if command is :stop(_) { identical(school.pupils, (old school).pupils) }
   claim command is :answer(_, _, _) or identical(school.kinds, (old school).kinds)
   claim command is :answer(_, _, _) | :reset(_) or school.keeps_pupils_ratings(old school)
 
@@ -50,6 +54,10 @@ pub fn run(edit school: School, command: Command) -> Text fails Refusal {
     }
     :reset(name) => {
       school.reset(name)
+      "OK"
+    }
+    :assign(names, kind, count) => {
+      school.assign(names, kind, count)
       "OK"
     }
     :stop(reading) => {

@@ -622,3 +622,38 @@ test "a reset that races an answer leaves a fresh pupil, and the type moves only
     expect total_of_ratings() == total - change
   })
 }
+
+test "an assignment goes to all of its pupils or none, and is listed by name and then by age" {
+  with_ann(() => {
+    for name in ["ann-b", "al"] { expect send("teacher", "ENROLL {name}") == "OK" }
+    expect send("teacher", "ASSIGN ann-b,ann tables_to_5 10") == "OK"
+    expect send("teacher", "ASSIGN al,ann tables_to_5 5") == "ERR exists"
+    expect send("teacher", "ASSIGN al,ann,zed tables_to_5 5") == "ERR missing"
+    expect send("teacher", "ASSIGN ann,al add_to_10 100") == "OK"
+    expect send("teacher", "ASSIGNMENTS") == """
+      OK 4
+      al add_to_10 100 0 0
+      ann tables_to_5 10 0 0
+      ann add_to_10 100 0 0
+      ann-b tables_to_5 10 0 0
+      """
+    expect send("teacher", "ASSIGNMENTS al") == "OK 1\nal add_to_10 100 0 0"
+    expect send("teacher", "ASSIGNMENTS zed") == "ERR missing"
+
+    expect send("teacher", "RESET ann") == "OK"
+    expect send("teacher", "ASSIGNMENTS") == "OK 2\nal add_to_10 100 0 0\nann-b tables_to_5 10 0 0"
+  })
+}
+
+test "a tablet can't set or see assignments, or learn from them whether a pupil exists" {
+  with_ann(() => {
+    expect send("teacher", "ASSIGN ann tables_to_5 10") == "OK"
+    for name in ["ann", "bo"] {
+      for request in ["ASSIGN {name} add_to_10 5", "ASSIGNMENTS {name}", "ASSIGNMENTS"] {
+        expect send("tablet", request) == "ERR denied"
+      }
+    }
+
+    expect send("teacher", "ASSIGNMENTS") == "OK 1\nann tables_to_5 10 0 0"
+  })
+}

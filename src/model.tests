@@ -1,6 +1,7 @@
 // A plain school, written from README.md and NOTES.md, says what each reply has to be. It sees only
 // the lines that a client does, so it also covers the parsing and wording around the proved rules.
 import bytes
+import codec
 import ./commands
 import ./protocol
 import ./queries
@@ -68,11 +69,14 @@ fn Score.line(self, label: Str) -> Text { "{label} {@rating} {@right} {@wrong}" 
 
 type SentItem { item_type: ItemType, question: Text, answer: Int, at: Duration }
 
+type PlainAssignment { item_type: ItemType, count: Int }
+
 type PlainPupil {
   overall: Score = Score { rating: 2000 },
   by_type: Map<ItemType, Score> = Map(),
   sent: List<SentItem> = [],
   is_last_open: Bool = false,
+  assignments: List<PlainAssignment> = [],
 }
 
 type PlainSchool {
@@ -93,6 +97,27 @@ fn PlainSchool.reset(edit self, name: Str) -> Text {
   edit pupil = @pupils.get(name) else return "ERR missing"
   pupil = PlainPupil { sent: pupil.sent }
   "OK"
+}
+
+fn PlainSchool.assign(edit self, names: [Text], item_type: ItemType, count: Int) -> Text {
+  if names.is_empty() or Set.of(names).size < names.size or count < 1 or count > 100 {
+    return "ERR bad"
+  }
+
+  if names.any(name => not @pupils.has(name)) { return "ERR missing" }
+  if names.any(name => @pupils[name].assignments.any(each => each.item_type == item_type)) {
+    return "ERR exists"
+  }
+
+  for name in names {
+    @pupils[name].assignments.push(PlainAssignment { item_type, count })
+  }
+
+  "OK"
+}
+
+fn PlainPupil.assignment_lines(self, name: Str) -> List<Text> {
+  @assignments.map(each => "{name} {each.item_type.name} {each.count} 0 0")
 }
 
 // Items are random, so this checks the reply to NEXT and doesn't predict it.
@@ -144,8 +169,12 @@ fn PlainSchool.check_reports(self, edit server: Server) {
     == listing(@pupils.keys().sorted().map(name => "{name} {@pupils[name].overall.rating}"))
   expect server.send("TYPES")
     == listing(ItemType.all.map(each => "{each.name} {@ratings[each]} {each.window.seconds()}"))
+  expect server.send("ASSIGNMENTS")
+    == listing(@pupils.keys().sorted().flat_map(name => @pupils[name].assignment_lines(name)))
 
   for name, pupil in @pupils {
+    expect server.send("ASSIGNMENTS {name}") == listing(pupil.assignment_lines(name))
+
     answered = ItemType.all.filter(each => pupil.by_type.has(each))
     lines = answered.map(each => pupil.by_type[each].line(each.name))
     expect server.send("RATINGS {name}") == listing([pupil.overall.line("overall")] + lines)
@@ -160,9 +189,12 @@ fn PlainSchool.check_reports(self, edit server: Server) {
 
 type Who = ann | bo | cy  // cy isn't enrolled at first.
 
+type Group = List<Who> where it.size <= 3
+
 type Step =
   | enroll(Who)
   | reset(Who)
+  | assign(Group, ItemType, count: u8)
   | next(Who)
   | answer(Who, is_late: Bool, is_right: Bool)
   | practice(Who, count: u8, wrong_in_four: u8)
@@ -174,6 +206,11 @@ fn PlainSchool.take_step(edit self, edit server: Server, step: Step) {
   match step {
     :enroll(who) => expect server.send("ENROLL {who.name}") == @enroll(who.name)
     :reset(who) => expect server.send("RESET {who.name}") == @reset(who.name)
+    :assign(group, item_type, count) => {
+      names = group.map(who => "{who.name}")
+      expect server.send("ASSIGN {names.join(",")} {item_type.name} {count}")
+        == @assign(names, item_type, count)
+    }
     :next(who) => @check_next(who.name, server.send("NEXT {who.name}"))
     :answer(who, is_late, is_right) => {
       number = (@pupils.get(who.name)?.sent.size else 0) - (if is_late { 1 } else { 0 })
@@ -229,4 +266,28 @@ test "over two long days, they agree on every type, on waiting and on the quota"
   expect ItemType.all.all(
     each => plain.pupils.any((_, pupil) => pupil.sent.any(item => item.item_type == each))
   )
+}
+
+// The last build without assignments saved this. ann had got one item wrong, and had 15 - 9 open.
+const school_before_assignments = [
+  "83820ef91addfb6243616e6e86165b997dc9b9aecbe4ced9e20282065553c9000181e06162c0b73d",
+  "82997dd9e282065553c90001199307816c996483065538d23afe181bc04d29183d1e00e06f462b65",
+  "0683065538d23afe09c0a0e70f1e00c65b4c17650683503b5f9d90aec097d10683065538d23afe09",
+  "c0a0e70f19930784c41746b25bd1cade1e008098281765061e00809828176506001e008098281765",
+  "0681dee862c0b73d19a907",
+].join("")
+
+test "a school that was saved before assignments opens with none, and its open item is ordinary" {
+  saved = codec.from_hex(school_before_assignments) else panic("not hex")
+  var server = Server {
+    school: bytes.try_decode<School>(saved) else panic("unreadable"),
+    reading: Reading { start_date: Moment.from_seconds(1_800_000_060), uptime: 0s },
+    seed: 0,
+  }
+
+  expect server.send("ASSIGNMENTS") == "OK 0"
+  expect server.send("RATINGS ann") == "OK 2\noverall 1939 0 1\nadd_2_digit 1939 0 1"
+  expect server.send("ASSIGN ann subtract_to_20 1") == "OK"
+  expect server.send("ANSWER ann 2 -1") == "OK wrong 6 -66 1873"
+  expect server.send("ASSIGNMENTS") == "OK 1\nann subtract_to_20 1 0 0"
 }

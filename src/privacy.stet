@@ -8,9 +8,8 @@ import ./school { Name, School }
 // whatever this pupil's ratings in each type are.
 pub fn keeps_reports_from_tablets(edit one: School, edit other: School, command: Command) -> Bool
     fails nothing {
-  proved require command is :next(_, _, _) | :answer(_, _, _)
   proved require identical(one.kinds, other.kinds) and one.clock == other.clock
-  proved require command.pupil() is some(name)
+  proved require command is :next(name, _, _) | :answer(name, _, _)
     and differ_only_in_skills(one.pupils.get(name), other.pupils.get(name))
   claim result
 

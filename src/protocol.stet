@@ -1,5 +1,7 @@
 // Parses a line into a request. README.md lists the requests.
+import ./assignments { Count }
 import ./commands { Command }
+import ./items { Kind }
 import ./queries { Query }
 import ./refusal { Refusal }
 import ./school { Name }
@@ -16,16 +18,33 @@ pub fn parse(line: [u8], reading: Reading, seed: Int) -> Request {
       :command(:answer(parse_name(name), parse_number(number), parse_number(given)))
     ["ENROLL", name] => :command(:enroll(parse_name(name)))
     ["RESET", name] => :command(:reset(parse_name(name)))
+    ["ASSIGN", names, kind, count] =>
+      :command(:assign(parse_names(names), parse_kind(kind), parse_count(count)))
     ["PUPILS"] => :query(:pupils)
     ["TYPES"] => :query(:kinds)
     ["RATINGS", name] => :query(:ratings(parse_name(name)))
     ["WEAKEST", name] => :query(:weakest(parse_name(name)))
-    ["NEXT" | "ANSWER" | "ENROLL" | "RESET" | "PUPILS" | "TYPES" | "RATINGS" | "WEAKEST", ..] =>
-      fail Refusal.bad
+    ["ASSIGNMENTS"] => :query(:all_assignments)
+    ["ASSIGNMENTS", name] => :query(:assignments(parse_name(name)))
+    ["NEXT" | "ANSWER" | "ENROLL" | "RESET" | "ASSIGN", ..] => fail Refusal.bad
+    ["PUPILS" | "TYPES" | "RATINGS" | "WEAKEST" | "ASSIGNMENTS", ..] => fail Refusal.bad
     else => fail Refusal.unknown
   }
 }
 
 fn parse_name(word: Str) -> Name { Name.of(word) else fail Refusal.bad }
+
+fn parse_names(word: Str) -> Set<Name> {
+  var names = Set<Name>()
+  for part in word.split(',') {
+    if not names.add(parse_name(part)) { fail Refusal.bad }
+  }
+
+  names
+}
+
+fn parse_kind(word: Str) -> Kind { Kind.from_name(word) else fail Refusal.bad }
+
+fn parse_count(word: Str) -> Count { Count.of(parse_number(word)) else fail Refusal.bad }
 
 fn parse_number(word: Str) -> Int { word.to_int() else fail Refusal.bad }

@@ -11,14 +11,35 @@ test "a name is 1 to 32 small letters, digits, hyphens, underscores and dots" {
 
 test "an argument that's missing or extra is bad, and doesn't close the connection" {
   for line in [
-    "NEXT ann", "ANSWER ann 1 2", "ENROLL ann", "RESET ann", "RATINGS ann", "WEAKEST ann",
+    "NEXT ann",
+    "ANSWER ann 1 2",
+    "ENROLL ann",
+    "RESET ann",
+    "RATINGS ann",
+    "WEAKEST ann",
+    "ASSIGN ann add_to_10 5",
   ] {
     expect parsed(line) succeeds
     expect parsed("{line} 3") fails :bad
     expect parsed(line.cut_last(' ').0) fails :bad
   }
 
-  for line in ["PUPILS ann", "TYPES ann"] { expect parsed(line) fails :bad }
+  for line in ["PUPILS ann", "TYPES ann", "ASSIGNMENTS ann bo"] { expect parsed(line) fails :bad }
+}
+
+test "an assignment needs different names, a known type and a count from 1 to 100" {
+  for rest in ["ann add_to_10 1", "ann,bo,cy long_multiplication 100"] {
+    expect parsed("ASSIGN {rest}") succeeds
+  }
+
+  for names in [",", "ann,", ",ann", "ann,,bo", "ann, bo", "ann,Bo", "ann,bo,ann"] {
+    expect parsed("ASSIGN {names} add_to_10 5") fails :bad
+  }
+
+  for kind in ["fractions", "ADD_TO_10"] { expect parsed("ASSIGN ann {kind} 5") fails :bad }
+  for count in ["0", "101", "-1", "1.5", "five", "9".repeat(20)] {
+    expect parsed("ASSIGN ann add_to_10 {count}") fails :bad
+  }
 }
 
 test "a line that isn't text, or that doesn't begin with a request, is unknown" {

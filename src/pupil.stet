@@ -3,6 +3,7 @@ must only panic explicitly
 
 import bytes { Bytes }
 import random
+import ./assignments { Assignments, Count }
 import ./history { History }
 import ./items { Item, Kind }
 import ./levels
@@ -23,6 +24,7 @@ pub type Pupil {
   pub readonly history: History = History.new(),
   pub readonly served_count: Size = 0,
   pub readonly open_item: Item? = none,  // The last item that was served, until it's answered.
+  pub readonly assignments: Assignments = Assignments.new(),
 }
 
 pub Pupil is Bytes
@@ -105,8 +107,10 @@ pub fn Pupil.answer(edit self, edit kinds: KindRatings, number: Int, given: Int)
   Mark { item, is_right, change, rating: @rating }
 }
 
-// Starts the pupil's ratings afresh. The history stays, so that no item comes back early, and so
-// does the count, so that a late answer can't be taken for a new item's.
+pub fn Pupil.assign(edit self, kind: Kind, count: Count) { @assignments.add(kind, count) }
+
+// Starts the pupil's ratings afresh, with no assignments. The history stays, so that no item comes
+// back early, and so does the count, so that a late answer can't be taken for a new item's.
 pub fn Pupil.reset(edit self) {
-  self = Pupil { history: @history, served_count: @served_count }
+  self = Pupil { history: @history, served_count: @served_count, assignments: Assignments.new() }
 }

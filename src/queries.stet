@@ -8,7 +8,13 @@ import ./ratings { Rating, Tally }
 import ./refusal { Refusal }
 import ./school { Name, School }
 
-pub type Query = pupils | kinds | ratings(name: Name) | weakest(name: Name)
+pub type Query =
+  | pupils
+  | kinds
+  | ratings(name: Name)
+  | weakest(name: Name)
+  | assignments(name: Name)
+  | all_assignments
 
 pub fn run(school: School, query: Query) -> Text {
   match query {
@@ -23,6 +29,13 @@ pub fn run(school: School, query: Query) -> Text {
       pupil = school.pupils.get(name) else return Refusal.missing.reply()
       listing(pupil.skills.weakest(school.kinds).map(kind => skill_line(pupil, kind)))
     }
+    :assignments(name) => {
+      pupil = school.pupils.get(name) else return Refusal.missing.reply()
+      listing(assignment_lines(name, pupil))
+    }
+    :all_assignments => listing(school.pupils.keys().sorted().flat_map(name => {
+      assignment_lines(name, school.pupils.get(name) else panic("the name is one of the keys"))
+    }))
   }
 }
 
@@ -37,6 +50,12 @@ fn skill_line(pupil: Pupil, kind: Kind) -> Text {
 
 fn rating_line(label: Str, rating: Rating, tally: Tally) -> Text {
   "{label} {rating} {tally.right} {tally.wrong}"
+}
+
+fn assignment_lines(name: Str, pupil: Pupil) -> List<Text> {
+  pupil.assignments.by_kind.map((kind, assignment) => {
+    "{name} {kind.name} {assignment.count} {assignment.tally.right} {assignment.tally.wrong}"
+  })
 }
 
 fn listing(lines: [Text]) -> Text {

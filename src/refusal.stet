@@ -7,7 +7,7 @@ pub type Refusal =
   | missing  // No pupil has that name.
   | wait     // Every item that suits the pupil is cooling down.
   | stale    // That item isn't the pupil's open one.
-  | exists   // A pupil already has that name.
+  | exists   // A pupil already has that name, or has an unfinished assignment in that type.
   | full     // The school has as many pupils as it can hold.
 
 pub fn Refusal.reply(self) -> Text { "ERR {@name}" }

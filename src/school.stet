@@ -2,6 +2,7 @@
 must only panic explicitly
 
 import bytes { Bytes }
+import ./assignments { Count }
 import ./history
 import ./items { Kind }
 import ./levels
@@ -175,6 +176,13 @@ pub fn School.reset(edit self, name: Name) {
 
   edit pupil = @pupils.get(name) else fail Refusal.missing
   pupil.reset()
+}
+
+// Nothing undoes a refused command, so every pupil is checked before any is changed.
+pub fn School.assign(edit self, names: Set<Name>, kind: Kind, count: Count) {
+  if not names.all(name => @pupils.has(name)) { fail Refusal.missing }
+  if names.any(name => @pupils[name].assignments.has_unfinished(kind)) { fail Refusal.exists }
+  for name in names { @pupils[name].assign(kind, count) }
 }
 
 pub fn School.stop(edit self, reading: Reading) {
