@@ -25,6 +25,8 @@ pub fn Assignments.has_unfinished(self, kind: Kind) -> Bool {
 
 // The new assignment is the newest, even if it replaces an old one.
 pub fn Assignments.add(edit self, kind: Kind, count: Count) {
-  @by_kind.retain((other, _) => other != kind)
+  @remove(kind)
   @by_kind[kind] = Assignment { count }
 }
+
+pub fn Assignments.remove(edit self, kind: Kind) { @by_kind.retain((other, _) => other != kind) }

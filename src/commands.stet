@@ -15,6 +15,7 @@ pub type Command =
   | reset(name: Name)
   | stop(reading: Reading)  // The server sends this itself, as it shuts down.
   | assign(names: Set<Name>, kind: Kind, count: Count)
+  | unassign(name: Name, kind: Kind)
 
 pub Command is Bytes
 
@@ -22,6 +23,7 @@ pub spec fn Command.is_for(self, pupil: Name) -> Bool {
   match self {
     :enroll(name) | :next(name, _, _) | :answer(name, _, _) | :reset(name) => name == pupil
     :assign(names, _, _) => names.has(pupil)
+    :unassign(name, _) => name == pupil
     :stop(_) => false
   }
 }
@@ -58,6 +60,10 @@ pub fn run(edit school: School, command: Command) -> Text fails Refusal {
     }
     :assign(names, kind, count) => {
       school.assign(names, kind, count)
+      "OK"
+    }
+    :unassign(name, kind) => {
+      school.unassign(name, kind)
       "OK"
     }
     :stop(reading) => {

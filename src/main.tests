@@ -645,15 +645,34 @@ test "an assignment goes to all of its pupils or none, and is listed by name and
   })
 }
 
-test "a tablet can't set or see assignments, or learn from them whether a pupil exists" {
+test "a tablet can't set, remove or see assignments, or learn from them whether a pupil exists" {
   with_ann(() => {
     expect send("teacher", "ASSIGN ann tables_to_5 10") == "OK"
     for name in ["ann", "bo"] {
-      for request in ["ASSIGN {name} add_to_10 5", "ASSIGNMENTS {name}", "ASSIGNMENTS"] {
+      for request in [
+        "ASSIGN {name} add_to_10 5",
+        "UNASSIGN {name} tables_to_5",
+        "ASSIGNMENTS {name}",
+        "ASSIGNMENTS",
+      ] {
         expect send("tablet", request) == "ERR denied"
       }
     }
 
     expect send("teacher", "ASSIGNMENTS") == "OK 1\nann tables_to_5 10 0 0"
+  })
+}
+
+test "removing an assignment leaves the others in their order" {
+  with_ann(() => {
+    for kind in ["tables_to_5", "add_to_20", "add_to_10"] {
+      expect send("teacher", "ASSIGN ann {kind} 5") == "OK"
+    }
+
+    expect send("teacher", "UNASSIGN ann tables_to_5") == "OK"
+    expect send("teacher", "UNASSIGN ann tables_to_5") == "ERR missing"
+    expect send("teacher", "UNASSIGN zed add_to_10") == "ERR missing"
+    expect send("teacher", "UNASSIGN zed fractions") == "ERR bad"
+    expect send("teacher", "ASSIGNMENTS") == "OK 2\nann add_to_20 5 0 0\nann add_to_10 5 0 0"
   })
 }

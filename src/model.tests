@@ -116,6 +116,13 @@ fn PlainSchool.assign(edit self, names: [Text], item_type: ItemType, count: Int)
   "OK"
 }
 
+fn PlainSchool.unassign(edit self, name: Str, item_type: ItemType) -> Text {
+  edit pupil = @pupils.get(name) else return "ERR missing"
+  at = pupil.assignments.find_where(each => each.item_type == item_type) else return "ERR missing"
+  _ = pupil.assignments.remove(at)
+  "OK"
+}
+
 fn PlainPupil.assignment_lines(self, name: Str) -> List<Text> {
   @assignments.map(each => "{name} {each.item_type.name} {each.count} 0 0")
 }
@@ -195,6 +202,7 @@ type Step =
   | enroll(Who)
   | reset(Who)
   | assign(Group, ItemType, count: u8)
+  | unassign(Who, ItemType)
   | next(Who)
   | answer(Who, is_late: Bool, is_right: Bool)
   | practice(Who, count: u8, wrong_in_four: u8)
@@ -211,6 +219,8 @@ fn PlainSchool.take_step(edit self, edit server: Server, step: Step) {
       expect server.send("ASSIGN {names.join(",")} {item_type.name} {count}")
         == @assign(names, item_type, count)
     }
+    :unassign(who, item_type) =>
+      expect server.send("UNASSIGN {who.name} {item_type.name}") == @unassign(who.name, item_type)
     :next(who) => @check_next(who.name, server.send("NEXT {who.name}"))
     :answer(who, is_late, is_right) => {
       number = (@pupils.get(who.name)?.sent.size else 0) - (if is_late { 1 } else { 0 })

@@ -20,13 +20,14 @@ pub fn parse(line: [u8], reading: Reading, seed: Int) -> Request {
     ["RESET", name] => :command(:reset(parse_name(name)))
     ["ASSIGN", names, kind, count] =>
       :command(:assign(parse_names(names), parse_kind(kind), parse_count(count)))
+    ["UNASSIGN", name, kind] => :command(:unassign(parse_name(name), parse_kind(kind)))
     ["PUPILS"] => :query(:pupils)
     ["TYPES"] => :query(:kinds)
     ["RATINGS", name] => :query(:ratings(parse_name(name)))
     ["WEAKEST", name] => :query(:weakest(parse_name(name)))
     ["ASSIGNMENTS"] => :query(:all_assignments)
     ["ASSIGNMENTS", name] => :query(:assignments(parse_name(name)))
-    ["NEXT" | "ANSWER" | "ENROLL" | "RESET" | "ASSIGN", ..] => fail Refusal.bad
+    ["NEXT" | "ANSWER" | "ENROLL" | "RESET" | "ASSIGN" | "UNASSIGN", ..] => fail Refusal.bad
     ["PUPILS" | "TYPES" | "RATINGS" | "WEAKEST" | "ASSIGNMENTS", ..] => fail Refusal.bad
     else => fail Refusal.unknown
   }

@@ -18,6 +18,7 @@ test "an argument that's missing or extra is bad, and doesn't close the connecti
     "RATINGS ann",
     "WEAKEST ann",
     "ASSIGN ann add_to_10 5",
+    "UNASSIGN ann add_to_10",
   ] {
     expect parsed(line) succeeds
     expect parsed("{line} 3") fails :bad

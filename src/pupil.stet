@@ -109,6 +109,11 @@ pub fn Pupil.answer(edit self, edit kinds: KindRatings, number: Int, given: Int)
 
 pub fn Pupil.assign(edit self, kind: Kind, count: Count) { @assignments.add(kind, count) }
 
+pub fn Pupil.unassign(edit self, kind: Kind) {
+  if not @assignments.by_kind.has(kind) { fail Refusal.missing }
+  @assignments.remove(kind)
+}
+
 // Starts the pupil's ratings afresh, with no assignments. The history stays, so that no item comes
 // back early, and so does the count, so that a late answer can't be taken for a new item's.
 pub fn Pupil.reset(edit self) {

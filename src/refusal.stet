@@ -4,7 +4,7 @@ pub type Refusal =
   | bad      // An argument is missing, extra or malformed.
   | token    // The connection didn't begin with a valid sign-in.
   | denied   // Only a teacher may ask that.
-  | missing  // No pupil has that name.
+  | missing  // No pupil has that name, or they have no assignment in that type.
   | wait     // Every item that suits the pupil is cooling down.
   | stale    // That item isn't the pupil's open one.
   | exists   // A pupil already has that name, or has an unfinished assignment in that type.

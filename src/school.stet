@@ -185,6 +185,11 @@ pub fn School.assign(edit self, names: Set<Name>, kind: Kind, count: Count) {
   for name in names { @pupils[name].assign(kind, count) }
 }
 
+pub fn School.unassign(edit self, name: Name, kind: Kind) {
+  edit pupil = @pupils.get(name) else fail Refusal.missing
+  pupil.unassign(kind)
+}
+
 pub fn School.stop(edit self, reading: Reading) {
   claim identical(@pupils, old @pupils)
 
