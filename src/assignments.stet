@@ -23,6 +23,11 @@ pub fn Assignments.has_unfinished(self, kind: Kind) -> Bool {
   @by_kind.get(kind) is some(assignment) and not assignment.is_finished()
 }
 
+// The types that are still to be practiced, oldest first.
+pub fn Assignments.unfinished_kinds(self) -> List<Kind> {
+  @by_kind.keys().filter(kind => @has_unfinished(kind))
+}
+
 // The new assignment is the newest, even if it replaces an old one.
 pub fn Assignments.add(edit self, kind: Kind, count: Count) {
   @remove(kind)
@@ -30,3 +35,9 @@ pub fn Assignments.add(edit self, kind: Kind, count: Count) {
 }
 
 pub fn Assignments.remove(edit self, kind: Kind) { @by_kind.retain((other, _) => other != kind) }
+
+pub fn Assignments.record(edit self, kind: Kind, is_right: Bool) {
+  proved require @has_unfinished(kind)
+
+  @by_kind[kind].tally.count(is_right)
+}

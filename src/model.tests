@@ -67,9 +67,17 @@ fn Score.record(edit self, change: Int, is_right: Bool) {
 
 fn Score.line(self, label: Str) -> Text { "{label} {@rating} {@right} {@wrong}" }
 
-type SentItem { item_type: ItemType, question: Text, answer: Int, at: Duration }
+type SentItem {
+  item_type: ItemType,
+  question: Text,
+  answer: Int,
+  at: Duration,
+  assignment_id: Int?,
+  was_right: Bool? = none,  // This is none unless it has been marked.
+}
 
-type PlainAssignment { item_type: ItemType, count: Int }
+// No id is used twice. An assignment's progress isn't kept, but is counted from the items sent.
+type PlainAssignment { id: Int, item_type: ItemType, count: Int }
 
 type PlainPupil {
   overall: Score = Score { rating: 2000 },
@@ -79,10 +87,19 @@ type PlainPupil {
   assignments: List<PlainAssignment> = [],
 }
 
+fn PlainPupil.marked(self, assignment: PlainAssignment, is_right: Bool) -> Int {
+  @sent.count(item => item.assignment_id == assignment.id and item.was_right == is_right)
+}
+
+fn PlainPupil.unfinished(self) -> List<PlainAssignment> {
+  @assignments.filter(each => @marked(each, true) + @marked(each, false) != each.count)
+}
+
 type PlainSchool {
   pupils: Map<Text, PlainPupil> = Map(),
   ratings: Map<ItemType, Int> = Map.of(ItemType.all, each => (each, 1500 + 100 * Int(each))),
   now: Duration = 0s,
+  last_assignment_id: Int = 0,
   has_run_out: Bool = false,  // These two show that a test got as far as each kind of wait.
   has_met_quota: Bool = false,
 }
@@ -105,12 +122,14 @@ fn PlainSchool.assign(edit self, names: [Text], item_type: ItemType, count: Int)
   }
 
   if names.any(name => not @pupils.has(name)) { return "ERR missing" }
-  if names.any(name => @pupils[name].assignments.any(each => each.item_type == item_type)) {
+  if names.any(name => @pupils[name].unfinished().any(each => each.item_type == item_type)) {
     return "ERR exists"
   }
 
   for name in names {
-    @pupils[name].assignments.push(PlainAssignment { item_type, count })
+    @last_assignment_id += 1
+    _ = @unassign(name, item_type)
+    @pupils[name].assignments.push(PlainAssignment { id: @last_assignment_id, item_type, count })
   }
 
   "OK"
@@ -124,7 +143,9 @@ fn PlainSchool.unassign(edit self, name: Str, item_type: ItemType) -> Text {
 }
 
 fn PlainPupil.assignment_lines(self, name: Str) -> List<Text> {
-  @assignments.map(each => "{name} {each.item_type.name} {each.count} 0 0")
+  @assignments.map(each => {
+    "{name} {each.item_type.name} {each.count} {@marked(each, true)} {@marked(each, false)}"
+  })
 }
 
 // Items are random, so this checks the reply to NEXT and doesn't predict it.
@@ -138,7 +159,10 @@ fn PlainSchool.check_next(edit self, name: Str, reply: Str) {
   suitable =
     ItemType.all.filter(each => distances.all(other => distances[Int(each)] <= other + 150))
   cooling = pupil.sent.filter(item => @now - item.at < item.item_type.window)
-  is_used_up = suitable.all(each => cooling.count(item => item.item_type == each) == each.size)
+  free = ItemType.all.filter(each => cooling.count(item => item.item_type == each) < each.size)
+  assignment = pupil.unfinished().filter(each => free.has(each.item_type)).first()
+  allowed: List<ItemType> = if assignment is some(oldest) { [oldest.item_type] } else { suitable }
+  is_used_up = not allowed.any(each => free.has(each))
   expect (reply == "ERR wait") == (is_used_up or cooling.size == 1000)
   if is_used_up { @has_run_out = true }
   if cooling.size == 1000 { @has_met_quota = true }
@@ -146,9 +170,16 @@ fn PlainSchool.check_next(edit self, name: Str, reply: Str) {
 
   seen = test_pupil.read_item(reply)
   item_type = ItemType.from_name(seen.kind) else panic("not a type")
-  expect suitable.has(item_type) and seen.number == pupil.sent.size + 1
+  expect allowed.has(item_type) and seen.number == pupil.sent.size + 1
   expect cooling.all(item => item.question != seen.question)
-  pupil.sent.push(SentItem { item_type, question: seen.question, answer: seen.answer, at: @now })
+  pupil.sent.push(SentItem {
+    item_type,
+    question: seen.question,
+    answer: seen.answer,
+    at: @now,
+    assignment_id: assignment?.id,
+  })
+
   pupil.is_last_open = true
 }
 
@@ -157,16 +188,20 @@ fn PlainSchool.answer(edit self, name: Str, number: Int, given: Int) -> Text {
   if not pupil.is_last_open or number != pupil.sent.size { return "ERR stale" }
   pupil.is_last_open = false
 
-  item = pupil.sent[number - 1]
+  edit item = pupil.sent[number - 1]
   is_right = given == item.answer
+  item.was_right = is_right
   opponent = @ratings[item.item_type]
   edit in_type = pupil.by_type.get_or_insert(item.item_type, Score { rating: pupil.overall.rating })
   in_type.record(in_type.points(opponent, is_right), is_right)
 
+  verdict = "OK {if is_right { "right" } else { "wrong" }} {item.answer}"
+  if item.assignment_id is not none { return "{verdict} 0 {pupil.overall.rating}" }
+
   change = pupil.overall.points(opponent, is_right).clamp(opponent - 4000, opponent)
   pupil.overall.record(change, is_right)
   @ratings[item.item_type] = opponent - change
-  "OK {if is_right { "right" } else { "wrong" }} {item.answer} {change} {pupil.overall.rating}"
+  "{verdict} {change} {pupil.overall.rating}"
 }
 
 fn listing(lines: List<Text>) -> Text { (["OK {lines.size}"] + lines).join("\n") }
@@ -276,6 +311,51 @@ test "over two long days, they agree on every type, on waiting and on the quota"
   expect ItemType.all.all(
     each => plain.pupils.any((_, pupil) => pupil.sent.any(item => item.item_type == each))
   )
+}
+
+// Steps that are drawn freely seldom meet in one type, so these keep to two: one that suits a new
+// pupil, and one that doesn't. Every run of four is tried, from an open item that's assigned.
+test "they agree on every short mix of setting, removing and doing assignments" {
+  set_time_limit(120s)
+  choices: List<Step> = [
+    :assign([:ann], :add_to_20, 1),
+    :assign([:bo, :ann], :short_division, 2),
+    :unassign(:ann, :add_to_20),
+    :unassign(:ann, :short_division),
+    :next(:ann),
+    :answer(:ann, false, true),
+    :reset(:ann),
+  ]
+
+  opening: List<Step> = [:assign([:ann], :add_to_20, 1), :next(:ann)]
+  mix = List.filled_by(4, _ => each(choices))
+  _ = play(opening + mix + [:restart(0), :answer(:ann, false, false), :practice(:ann, 4, 2)], 1)
+}
+
+test "they agree when assigned types run out, come back and meet the quota" {
+  steps: List<Step> = [
+    :assign([:ann, :bo], :add_to_10, 100),
+    :assign([:ann], :tables_to_5, 50),
+    :practice(:ann, 100, 1),
+    :pass_time(299),
+    :practice(:ann, 5, 1),
+    :pass_time(1),
+    :practice(:ann, 50, 1),
+    :restart(5),
+    :practice(:ann, 20, 1),
+  ]
+  drill: List<Step> = [:assign([:bo], :long_multiplication, 100), :practice(:bo, 100, 2)]
+
+  plain = play(steps + List.filled(11, drill).join([]), 1)
+  expect plain.pupils["ann"].unfinished().is_empty()
+  expect plain.has_met_quota and not plain.pupils["bo"].unfinished().is_empty()
+}
+
+test "an assigned item stays open, and still counts, after its pupil is told to wait" {
+  steps = [Step.assign([:bo], :short_division, 1)] + List.filled(1001, Step.next(:bo))
+  plain = play(steps + [:answer(:bo, false, true)], 1)
+  expect plain.has_met_quota
+  expect plain.pupils["bo"].assignment_lines("bo") == ["bo short_division 1 1 0"]
 }
 
 // The last build without assignments saved this. ann had got one item wrong, and had 15 - 9 open.

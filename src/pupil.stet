@@ -17,6 +17,12 @@ pub data Served { number: Int, item: Item }
 // The result of an answer. `change` is the pupil's, and `rating` is their new one.
 pub data Mark { item: Item, is_right: Bool, change: Int, rating: Rating }
 
+// Why an item was served, which decides what its answer changes.
+pub type Purpose =
+  | ordinary   // It suits the pupil's level, and trades points.
+  | assigned   // It counts toward the pupil's assignment in its type.
+  | withdrawn  // Its assignment has been removed. It trades no points, and counts toward nothing.
+
 pub type Pupil {
   pub readonly rating: Rating = ratings.first_pupil_rating,
   pub readonly tally: Tally = Tally {},
@@ -25,7 +31,12 @@ pub type Pupil {
   pub readonly served_count: Size = 0,
   pub readonly open_item: Item? = none,  // The last item that was served, until it's answered.
   pub readonly assignments: Assignments = Assignments.new(),
+  pub readonly purpose: Purpose = :ordinary,  // The open item's, if there is one.
 }
+  // So an answer can't count toward an assignment that's finished, or that was set after its item.
+  claim if @open_item is some(item) and @purpose is :assigned {
+    @assignments.has_unfinished(item.kind)
+  }
 
 pub Pupil is Bytes
 
@@ -65,23 +76,45 @@ pub fn Pupil.serve(edit self, kinds: KindRatings, now: Moment, seed: Int) -> Ser
     @open_item == old @open_item and @served_count == old @served_count
   }
 
-  item = serve_suitable(edit @history, @rating, kinds, now, seed) else fail Refusal.wait
+  (item, purpose) = choose_item(
+    edit @history,
+    @assignments.unfinished_kinds(),
+    @rating,
+    kinds,
+    now,
+    seed,
+  ) else fail Refusal.wait
   @served_count += 1
   @open_item = item
+  @purpose = purpose
   Served { number: @served_count, item }
 }
 
-// Tries the types that suit a rating, in a random order. It isn't given the whole pupil, so that
-// the choice can't depend on what's only for teachers.
-fn serve_suitable(
+// Tries the assigned types in turn, and then those that suit a rating, in a random order. It isn't
+// given the whole pupil, so that the choice can't depend on what's only for teachers.
+fn choose_item(
   edit served: History,
+  assigned: [Kind],
   rating: Rating,
   kinds: KindRatings,
   now: Moment,
   seed: Int,
+) -> (Item, Purpose)? {
+  var rng = random.new(seed)
+  if serve_first(edit served, assigned, now, edit rng) is some(item) { return (item, :assigned) }
+
+  var suitable = levels.suitable_kinds(rating, kinds)
+  rng.shuffle(edit suitable)
+  (try serve_first(edit served, suitable, now, edit rng), :ordinary)
+}
+
+// Serves from the first of these types that has a free item.
+fn serve_first(
+  edit served: History,
+  candidates: [Kind],
+  now: Moment,
+  edit rng: random.Rng,
 ) -> Item? {
-  var rng = random.new(seed), candidates = levels.suitable_kinds(rating, kinds)
-  rng.shuffle(edit candidates)
   for at, kind in candidates {
     invariant every tried in candidates[..at] { (old served).has_none_free(tried, now) }
     invariant every other: Kind {
@@ -94,15 +127,24 @@ fn serve_suitable(
   none
 }
 
-// Marks an answer to the open item, and trades points with its type.
+// Marks an answer to the open item. Only an ordinary item trades points with its type, since
+// drilling weak pupils would drag down their level and make the type look hard for everyone.
 pub fn Pupil.answer(edit self, edit kinds: KindRatings, number: Int, given: Int) -> Mark {
   item = @open_item else fail Refusal.stale
   if number != @served_count { fail Refusal.stale }
 
   is_right = given == item.answer
   @skills.record(item.kind, is_right, @rating, kinds.of(item.kind))
-  change = kinds.trade(item.kind, edit @rating, is_right, @tally.stake())
-  @tally.count(is_right)
+  var change = 0
+  match @purpose {
+    :ordinary => {
+      change = kinds.trade(item.kind, edit @rating, is_right, @tally.stake())
+      @tally.count(is_right)
+    }
+    :assigned => @assignments.record(item.kind, is_right)
+    :withdrawn => {}
+  }
+
   @open_item = none
   Mark { item, is_right, change, rating: @rating }
 }
@@ -112,10 +154,16 @@ pub fn Pupil.assign(edit self, kind: Kind, count: Count) { @assignments.add(kind
 pub fn Pupil.unassign(edit self, kind: Kind) {
   if not @assignments.by_kind.has(kind) { fail Refusal.missing }
   @assignments.remove(kind)
+  if @purpose is :assigned and @open_item?.kind == kind { @purpose = :withdrawn }
 }
 
 // Starts the pupil's ratings afresh, with no assignments. The history stays, so that no item comes
 // back early, and so does the count, so that a late answer can't be taken for a new item's.
 pub fn Pupil.reset(edit self) {
-  self = Pupil { history: @history, served_count: @served_count, assignments: Assignments.new() }
+  self = Pupil {
+    history: @history,
+    served_count: @served_count,
+    assignments: Assignments.new(),
+    purpose: :ordinary,
+  }
 }

@@ -5,7 +5,7 @@ pub type Refusal =
   | token    // The connection didn't begin with a valid sign-in.
   | denied   // Only a teacher may ask that.
   | missing  // No pupil has that name, or they have no assignment in that type.
-  | wait     // Every item that suits the pupil is cooling down.
+  | wait     // Every item that's assigned to the pupil or suits them is cooling down.
   | stale    // That item isn't the pupil's open one.
   | exists   // A pupil already has that name, or has an unfinished assignment in that type.
   | full     // The school has as many pupils as it can hold.
