@@ -39,6 +39,8 @@ pub fn run(edit school: School, command: Command) -> Text fails Refusal {
   claim if command is :stop(_) { identical(school.pupils, (old school).pupils) }
   claim command is :answer(_, _, _) or identical(school.kinds, (old school).kinds)
   claim command is :answer(_, _, _) | :reset(_) or school.keeps_pupils_ratings(old school)
+  claim command is :answer(_, _, _) or school.credits_no_work(old school)
+  claim command is :reset(_) | :unassign(_, _) or school.loses_no_work(old school)
 
   match command {
     :enroll(name) => {

@@ -49,6 +49,19 @@ pub spec fn History.has_none_free(self, kind: Kind, now: Moment) -> Bool {
     or every question: Question { not kind.has(question) or @is_cooling(question, now) }
 }
 
+// Every kind that's listed before this one has no free item.
+pub spec fn History.is_first_free(self, kind: Kind, kinds: [Kind], now: Moment) -> Bool {
+  any at in 0..kinds.size {
+    kinds[at] == kind and every earlier in 0..at { @has_none_free(kinds[earlier], now) }
+  }
+}
+
+// The item wasn't cooling down, and its whole window has begun.
+pub spec fn History.has_served(self, earlier: History, item: Item, now: Moment) -> Bool {
+  not earlier.is_cooling(item.question, now)
+    and @cooling_until.get(item.question) == now + promised_window(item.kind)
+}
+
 // Draws an item that isn't cooling down, and starts its window. Returns none if the kind has no
 // such item, or if the quota is used up.
 pub fn History.serve(edit self, kind: Kind, now: Moment, edit rng: random.Rng) -> Item? {

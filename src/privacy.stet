@@ -5,18 +5,19 @@ import ./refusal { Refusal }
 import ./school { Name, School }
 
 // Two schools give a tablet the same reply or refusal, however their other pupils differ, and
-// whatever this pupil's ratings in each type are.
+// whatever this pupil's ratings in each type are. Of their assignments, it matters only which are
+// unfinished, and whether the open item is assigned.
 pub fn keeps_reports_from_tablets(edit one: School, edit other: School, command: Command) -> Bool
     fails nothing {
   proved require identical(one.kinds, other.kinds) and one.clock == other.clock
   proved require command is :next(name, _, _) | :answer(name, _, _)
-    and differ_only_in_skills(one.pupils.get(name), other.pupils.get(name))
+    and differ_only_in_reports(one.pupils.get(name), other.pupils.get(name))
   claim result
 
   reply(edit one, command) == reply(edit other, command)
 }
 
-spec fn differ_only_in_skills(one: Pupil?, other: Pupil?) -> Bool {
+spec fn differ_only_in_reports(one: Pupil?, other: Pupil?) -> Bool {
   a = one else return other is none
   b = other else return false
   a.rating == b.rating
@@ -24,6 +25,8 @@ spec fn differ_only_in_skills(one: Pupil?, other: Pupil?) -> Bool {
     and identical(a.history, b.history)
     and a.served_count == b.served_count
     and a.open_item == b.open_item
+    and a.purpose == b.purpose
+    and a.assignments.unfinished_kinds() == b.assignments.unfinished_kinds()
 }
 
 type Reply = answered(Text) | refused(Refusal)

@@ -42,17 +42,72 @@ pub Pupil is Bytes
 
 pub fn Pupil.new() -> Pupil { Pupil {} }
 
-// The pupil has the first rating, no answers and no open item.
+// The pupil has the first rating, no answers, no assignments and no open item.
 pub spec fn Pupil.is_fresh(self) -> Bool {
   @rating == 2000
     and @tally.right + @tally.wrong == 0
     and @skills.by_kind.is_empty()
+    and @assignments.by_kind.is_empty()
     and @open_item is none
+}
+
+// An answer to the open item would count toward the assignment in this type.
+pub spec fn Pupil.is_working_on(self, kind: Kind) -> Bool {
+  @purpose is :assigned and @open_item is some(item) and item.kind == kind
+}
+
+pub spec fn Pupil.has_work_free(self, kind: Kind, now: Moment) -> Bool {
+  @assignments.has_unfinished(kind) and not @history.has_none_free(kind, now)
+}
+
+// An assigned item is from the oldest unfinished assignment that has one free. An ordinary item
+// suits the pupil, and only comes when no assignment has one free.
+pub spec fn Pupil.is_due(
+  self,
+  kind: Kind,
+  purpose: Purpose,
+  kinds: KindRatings,
+  now: Moment,
+) -> Bool {
+  match purpose {
+    :assigned => @assignments.has_unfinished(kind) and every other: Kind {
+      not (@assignments.is_older(other, kind) and @has_work_free(other, now))
+    }
+    :ordinary => levels.suits(kind, @rating, kinds)
+      and every other: Kind { not @has_work_free(other, now) }
+    :withdrawn => false
+  }
+}
+
+// The pupil has a new assignment, which their open item isn't part of. Nothing else has changed.
+pub spec fn Pupil.was_assigned(self, earlier: Pupil, kind: Kind, count: Int) -> Bool {
+  @assignments.has_added(earlier.assignments, kind, count)
+    and not @is_working_on(kind)
+    and @purpose == earlier.purpose
+    and @keeps_items_and_ratings(earlier)
+}
+
+// The assignment is gone, and an open item that was served for it is withdrawn.
+pub spec fn Pupil.was_unassigned(self, earlier: Pupil, kind: Kind) -> Bool {
+  not @assignments.by_kind.has(kind)
+    and @assignments.keeps_others(earlier.assignments, kind)
+    and @purpose == (if earlier.is_working_on(kind) { :withdrawn } else { earlier.purpose })
+    and @keeps_items_and_ratings(earlier)
+}
+
+spec fn Pupil.keeps_items_and_ratings(self, earlier: Pupil) -> Bool {
+  @open_item == earlier.open_item
+    and @served_count == earlier.served_count
+    and identical(@history, earlier.history)
+    and @rating == earlier.rating
+    and @tally == earlier.tally
+    and identical(@skills, earlier.skills)
 }
 
 pub spec fn Pupil.has_to_wait(self, kinds: KindRatings, now: Moment) -> Bool {
   every kind: Kind {
-    not levels.suits(kind, @rating, kinds) or @history.has_none_free(kind, now)
+    not (levels.suits(kind, @rating, kinds) or @assignments.has_unfinished(kind))
+      or @history.has_none_free(kind, now)
   }
 }
 
@@ -63,7 +118,7 @@ pub fn Pupil.serve(edit self, kinds: KindRatings, now: Moment, seed: Int) -> Ser
     not (old @history).is_cooling(result.item.question, now)
       and @history.cooling_until.get(result.item.question)
         == now + history.promised_window(result.item.kind)
-      and levels.suits(result.item.kind, @rating, kinds)
+      and (old self).is_due(result.item.kind, @purpose, kinds, now)
       and @open_item == result.item
       and result.number == @served_count
       and @served_count == old @served_count + 1
@@ -72,8 +127,9 @@ pub fn Pupil.serve(edit self, kinds: KindRatings, now: Moment, seed: Int) -> Ser
   claim if fails { (old self).has_to_wait(kinds, now) }
   claim @history.remembers(old @history, now)
   claim @rating == old @rating and @tally == old @tally and identical(@skills, old @skills)
+  claim identical(@assignments, old @assignments)
   claim if fails {
-    @open_item == old @open_item and @served_count == old @served_count
+    @open_item == old @open_item and @purpose == old @purpose and @served_count == old @served_count
   }
 
   (item, purpose) = choose_item(
@@ -100,6 +156,25 @@ fn choose_item(
   now: Moment,
   seed: Int,
 ) -> (Item, Purpose)? {
+  claim served.remembers(old served, now)
+  claim if result is some((item, purpose)) {
+    served.has_served(old served, item, now) and match purpose {
+      :assigned => (old served).is_first_free(item.kind, assigned, now)
+      :ordinary => levels.suits(item.kind, rating, kinds)
+      :withdrawn => false
+    }
+  }
+
+  claim if result is not some((_, :assigned)) {
+    every kind in assigned { (old served).has_none_free(kind, now) }
+  }
+
+  claim if result is none {
+    every kind: Kind {
+      not levels.suits(kind, rating, kinds) or (old served).has_none_free(kind, now)
+    }
+  }
+
   var rng = random.new(seed)
   if serve_first(edit served, assigned, now, edit rng) is some(item) { return (item, :assigned) }
 
@@ -115,6 +190,18 @@ fn serve_first(
   now: Moment,
   edit rng: random.Rng,
 ) -> Item? {
+  claim served.remembers(old served, now)
+  claim if result is some(item) {
+    served.has_served(old served, item, now)
+      and (old served).is_first_free(item.kind, candidates, now)
+  }
+
+  claim if result is none {
+    every kind in candidates { (old served).has_none_free(kind, now) } and every other: Kind {
+      served.has_none_free(other, now) == (old served).has_none_free(other, now)
+    }
+  }
+
   for at, kind in candidates {
     invariant every tried in candidates[..at] { (old served).has_none_free(tried, now) }
     invariant every other: Kind {
@@ -149,7 +236,12 @@ pub fn Pupil.answer(edit self, edit kinds: KindRatings, number: Int, given: Int)
   Mark { item, is_right, change, rating: @rating }
 }
 
-pub fn Pupil.assign(edit self, kind: Kind, count: Count) { @assignments.add(kind, count) }
+pub fn Pupil.assign(edit self, kind: Kind, count: Count) {
+  proved require not @assignments.has_unfinished(kind)
+  claim @was_assigned(old self, kind, count)
+
+  @assignments.add(kind, count)
+}
 
 pub fn Pupil.unassign(edit self, kind: Kind) {
   if not @assignments.by_kind.has(kind) { fail Refusal.missing }

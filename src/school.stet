@@ -5,7 +5,6 @@ import bytes { Bytes }
 import ./assignments { Count }
 import ./history
 import ./items { Kind }
-import ./levels
 import ./pupil { Mark, Pupil, Served }
 import ./ratings { KindRatings }
 import ./refusal { Refusal }
@@ -29,6 +28,10 @@ pub type School {
   claim every method except [serve, stop] { @clock == old @clock }
   claim every method except [answer] { identical(@kinds, old @kinds) }
   claim every method except [answer, reset] { @keeps_pupils_ratings(old self) }
+  claim every method except [answer, reset, assign, unassign] { @keeps_assignments(old self) }
+  claim every method except [serve, answer, reset, unassign] { @keeps_open_items(old self) }
+  claim every method except [answer] { @credits_no_work(old self) }
+  claim every method except [reset, unassign] { @loses_no_work(old self) }
 
 pub School is Bytes
 
@@ -59,6 +62,43 @@ pub spec fn School.keeps_pupils_ratings(self, earlier: School) -> Bool {
   }
 }
 
+pub spec fn School.keeps_assignments(self, earlier: School) -> Bool {
+  every name, was in earlier.pupils {
+    @pupils.get(name) is some(pupil) and identical(pupil.assignments, was.assignments)
+  }
+}
+
+// No pupil is shown as having done more than they had.
+pub spec fn School.credits_no_work(self, earlier: School) -> Bool {
+  every name, pupil in @pupils {
+    every kind, assignment in pupil.assignments.by_kind {
+      assignment.tally.right + assignment.tally.wrong == 0
+        or earlier.pupils.get(name)?.assignments.by_kind.get(kind) == assignment
+    }
+  }
+}
+
+// No unfinished assignment has gone, changed its count or lost an answer.
+pub spec fn School.loses_no_work(self, earlier: School) -> Bool {
+  every name, pupil in earlier.pupils {
+    every kind, was in pupil.assignments.by_kind {
+      was.tally.right + was.tally.wrong == was.count
+        or (@pupils.get(name)?.assignments.by_kind.get(kind) is some(assignment)
+          and assignment.count == was.count
+          and assignment.tally.right >= was.tally.right
+          and assignment.tally.wrong >= was.tally.wrong)
+    }
+  }
+}
+
+pub spec fn School.keeps_open_items(self, earlier: School) -> Bool {
+  every name, was in earlier.pupils {
+    @pupils.get(name) is some(pupil)
+      and pupil.open_item == was.open_item
+      and pupil.purpose == was.purpose
+  }
+}
+
 // Every pupil but this one is just as they were, and no other has come or gone.
 pub spec fn School.keeps_others(self, earlier: School, name: Name) -> Bool {
   every other: Name {
@@ -72,6 +112,14 @@ pub proof fn ratings_are_in_range(school: School, name: Name, kind: Kind) {
   claim if school.pupils.get(name) is some(pupil) {
     0 <= pupil.rating <= 4000
       and if pupil.skills.by_kind.get(kind) is some(skill) { 0 <= skill.rating <= 4000 }
+  }
+}
+
+// So is the limit on an assignment's count.
+pub proof fn assignments_are_never_overrun(school: School, name: Name, kind: Kind) {
+  claim if school.pupils.get(name)?.assignments.by_kind.get(kind) is some(assignment) {
+    assignment.tally.right + assignment.tally.wrong <= assignment.count
+      and 1 <= assignment.count <= 100
   }
 }
 
@@ -100,17 +148,20 @@ pub fn School.serve(edit self, name: Name, reading: Reading, seed: Int) -> Serve
         == @clock.now + history.promised_window(result.item.kind)
   }
 
-  // An enrolled pupil is only refused if no item that suits them is free.
+  // An enrolled pupil is only refused if no item that's assigned or suits them is free. Their open
+  // item then stays as it was.
   claim if fails and (old @pupils).get(name) is some(pupil) {
     pupil.has_to_wait(@kinds, @clock.now)
+      and @pupils[name].open_item == pupil.open_item
+      and @pupils[name].purpose == pupil.purpose
   }
 
   // Those windows go by the time of this request.
   claim if (old @pupils).has(name) { @clock == (old @clock).advanced(reading) }
 
-  // It suits the pupil, and it's the item that their answer will be marked against.
+  // It's assigned or suits the pupil, and it's the item that their answer will be marked against.
   claim if succeeds {
-    levels.suits(result.item.kind, @pupils[name].rating, @kinds)
+    (old @pupils)[name].is_due(result.item.kind, @pupils[name].purpose, @kinds, @clock.now)
       and @pupils[name].open_item == result.item
       and @pupils[name].served_count == result.number
   }
@@ -155,14 +206,35 @@ pub fn School.answer(edit self, name: Name, number: Int, given: Int) -> Mark {
 
   // The change and the pupil's rating in the type both go by the ratings just before this answer.
   spec was = (old @pupils).get(name) else Pupil.new()
-  claim if succeeds {
+  claim if succeeds and was.purpose is :ordinary {
     kind_rating = (old @kinds).of(result.item.kind)
     result.change
         == ratings.traded_points(was.rating, kind_rating, result.is_right, was.tally.stake())
       and @pupils[name].tally.has_counted(was.tally, result.is_right)
-      and @pupils[name].skills.has_recorded(
-        was.skills, result.item.kind, result.is_right, was.rating, kind_rating,
-      )
+  }
+
+  claim if succeeds {
+    kind_rating = (old @kinds).of(result.item.kind)
+    @pupils[name].skills.has_recorded(
+      was.skills, result.item.kind, result.is_right, was.rating, kind_rating,
+    )
+  }
+
+  // **Practice trades no points,** even if its assignment has been removed.
+  claim if succeeds and was.purpose is not :ordinary {
+    result.change == 0
+      and identical(@kinds, old @kinds)
+      and @pupils[name].rating == was.rating
+      and @pupils[name].tally == was.tally
+  }
+
+  // **Exact progress.** The answer counts toward the assignment that its item was served for.
+  claim if succeeds {
+    if was.purpose is :assigned {
+      @pupils[name].assignments.has_recorded(was.assignments, result.item.kind, result.is_right)
+    } else {
+      identical(@pupils[name].assignments, was.assignments)
+    }
   }
 
   edit pupil = @pupils.get(name) else fail Refusal.missing
@@ -180,12 +252,51 @@ pub fn School.reset(edit self, name: Name) {
 
 // Nothing undoes a refused command, so every pupil is checked before any is changed.
 pub fn School.assign(edit self, names: Set<Name>, kind: Kind, count: Count) {
+  spec are_enrolled = every name in names { (old @pupils).has(name) }
+  claim if not are_enrolled {
+    fails Refusal.missing
+  } else if any name in names { (old @pupils)[name].assignments.has_unfinished(kind) } {
+    fails Refusal.exists
+  } else {
+    succeeds
+  }
+
+  // **All or none.**
+  claim if succeeds {
+    every name in names { @pupils[name].was_assigned((old @pupils)[name], kind, count) }
+  } else {
+    identical(self, old self)
+  }
+
+  claim every other: Name {
+    names.has(other) or identical(@pupils.get(other), (old @pupils).get(other))
+  }
+
   if not names.all(name => @pupils.has(name)) { fail Refusal.missing }
   if names.any(name => @pupils[name].assignments.has_unfinished(kind)) { fail Refusal.exists }
-  for name in names { @pupils[name].assign(kind, count) }
+  for name in names {
+    invariant every other: Name {
+      if names.has(other) and not _rest.has(other) {
+        @pupils.get(other) is some(pupil) and pupil.was_assigned((old @pupils)[other], kind, count)
+      } else {
+        identical(@pupils.get(other), (old @pupils).get(other))
+      }
+    }
+
+    @pupils[name].assign(kind, count)
+  }
 }
 
 pub fn School.unassign(edit self, name: Name, kind: Kind) {
+  claim succeeds == ((old @pupils).get(name) is some(pupil) and pupil.assignments.by_kind.has(kind))
+  claim if succeeds {
+    @pupils[name].was_unassigned((old @pupils)[name], kind)
+  } else {
+    identical(self, old self)
+  }
+
+  claim @keeps_others(old self, name)
+
   edit pupil = @pupils.get(name) else fail Refusal.missing
   pupil.unassign(kind)
 }
