@@ -1,5 +1,6 @@
-// Runs the built server with as many pupils as it holds and 300 tablets at work at once, then kills
-// it and checks that it comes back as it was. Tests of behavior and failures go in src/.
+// Runs the built server with as many pupils and assignments as it holds, and 300 tablets at work at
+// once. It then kills the server, and checks that it comes back as it was. Tests of behavior and
+// failures go in src/.
 import conns { Conns }
 import exec
 import file_details
@@ -108,6 +109,30 @@ fn run_lesson(port: net.Port) {
   check_that(tablets.all(tablet => tablet.seen.size == items_each), "every pupil finishes")
 }
 
+// Assigns each type to every pupil. Six names are as many as fit in a line with the longest type.
+fn assign_to_all(port: net.Port, kinds: [Text]) {
+  _ = tasks.map_index(100, batch => {
+    names = List.filled_by(100, index => pupil_name(100 * batch + index))
+    groups = names.chunks(6).map(group => group.join(","))
+    requests = kinds.flat_map(kind => groups.map(group => "ASSIGN {group} {kind} 100\n"))
+    replies = ask(port, requests.join(""), requests.size)
+    check_that(replies.all(reply => reply == "OK"), "practice is assigned")
+  })
+}
+
+// The pupils with tablets have got all of a lesson's items right, in their oldest assignment.
+fn check_assignments(port: net.Port, kinds: [Text]) {
+  var expected: List<Text> = ["OK {pupil_count * kinds.size}"]
+  for index in 0..pupil_count {
+    for age, kind in kinds {
+      right = if index < tablet_count and age == 0 { items_each } else { 0 }
+      expected.push("{pupil_name(index)} {kind} 100 {right} 0")
+    }
+  }
+
+  check_that(ask(port, "ASSIGNMENTS\n", expected.size) == expected, "every assignment is listed")
+}
+
 fn is_private(path: Path) -> Bool {
   details = file_details.metadata(path, false) else panic("a saved file is missing")
   (details.mode & 0o077) == 0
@@ -129,9 +154,16 @@ fn main() {
   after = all_ratings(port)
   check_that(after != before and total(after) == total(before), "points are only traded")
 
+  kinds = ask(port, "TYPES\n", 17)[1..].map(line => "{line.cut(' ').0}")
+  assign_to_all(port, kinds)
+  run_lesson(port)
+  check_that(all_ratings(port) == after, "assigned practice trades no points")
+  check_assignments(port, kinds)
+
   _ = exec.stop(server, :kill, 10s)
   restarted = start_server(port)
   check_that(all_ratings(port) == after, "ratings survive a kill")
+  check_assignments(port, kinds)
   check_that(exec.stop(restarted, :term, 30s) is :exited(0), "the server stops cleanly")
 
   saved = io.list_names("data")
