@@ -1,14 +1,15 @@
 # Notes
 
 ## Open questions
-- **Should `ASSIGN` be allowed a longer line?** Like every request it has 256 bytes, which hold 6
-  names of the longest kind, or 25 of eight letters. A longer one gets `ERR too_long`, assigns
-  nothing and closes the connection. So a larger class takes several requests, and each of those is
-  all or none by itself.
+- **May a pupil who's removed and enrolled again keep their windows and item numbers?** They're to
+  start afresh "like any new one". But then an item could come back within its window (rule 1), and
+  a late or repeated answer could be marked against a new item with the same number (rule 5). So
+  those two are kept, as after a reset, and a different child who's given the name inherits them.
+  It also means that `REMOVE` doesn't erase a name from the saved data, if it ever had an item.
 
 ## Rules that must always hold
-1. No pupil is served the same item again within its type's cooldown window. A stop counts
-   toward a window for as long as the date says that it lasted.
+1. No pupil is served the same item again within its type's cooldown window, even if they're removed
+   and enrolled again. A stop counts toward a window for as long as the date says that it lasted.
 2. After each answer, the pupil's rating change and the item type's change are whole numbers that
    add to zero.
 3. Every item's answer is correct, and is within its type's bounds.
@@ -16,10 +17,13 @@
 5. An item is marked at most once, and a right answer never costs a pupil points.
 6. Whatever the server has confirmed, be it an item served, a rating, or an assignment and its
    progress, survives a restart.
-7. Only a teacher can see a report, reset a pupil, or set or remove an assignment.
+7. Only a teacher can see a report, reset or remove a pupil, or set or remove an assignment.
 8. An assignment's right and wrong are exactly the marked answers to items served for it, and
    together never exceed its count.
 9. An answer to an assigned item changes no overall rating and no type's rating.
+10. Removing a pupil changes no other pupil and no type's rating.
+11. Once a removal is confirmed, that pupil is in no report until they're enrolled again, even after
+    a restart.
 
 ## Other rules
 - A pupil has one overall rating, which chooses their ordinary items and trades points with the
@@ -50,6 +54,12 @@
   those that they've got wrong at least once. A tie goes to the type that `TYPES` lists first.
 - A reset clears the pupil's ratings, counts of answers, assignments and open item. It keeps their
   cooldown windows and item numbers, and gives no points back to the types.
+- A removal clears the same things, and frees the pupil's place at once. Every request but `ENROLL`
+  then treats the name as one that was never enrolled.
+- `ENROLL` accepts a removed name at once, if there's room. The pupil is then as after a reset: their
+  windows have run on meanwhile and still count toward the quota, and their item numbers carry on.
+- A removed pupil's name and last item number are kept for good, unless they never had an item.
+  Their windows are dropped at the first removal, of anyone, once the last of them has ended.
 - An assignment is for 1 to 100 answers in one type, and is finished once that many are marked,
   right or wrong. It then stays listed.
 - A pupil has at most one assignment in each type. `ASSIGN` replaces a finished one, and the new one
@@ -62,14 +72,16 @@
 - An answer to an assigned item leaves the pupil's overall counts and stake alone too. Their rating
   and counts in that type move as usual.
 - A malformed request gets `ERR bad` even from a tablet that would be denied it.
-- A school holds 10,000 pupils. Nobody is ever removed, so that counts pupils who have left and
-  mistyped names. A pupil who has 1,000 items cooling down waits until one is free.
+- A school holds 10,000 pupils, not counting those who have been removed. A pupil who has 1,000
+  items cooling down waits until one is free.
 - Tablets are trusted to name the pupil, so a signed-in tablet can act for any of them. It can learn
   and lower their rating, do their assignments, or use up their 1,000 items.
 - No connections are kept for teachers, so tablets that fill the server shut them out. With a hard
   limit of 1,024 open files, it holds 448 connections.
 - The machine needs the memory that README.md gives. When it's short, every change gets `ERR down`
   and reports still work. That doesn't mend by itself.
+- Once a teacher has signed in, any line of theirs may have 2,048 bytes. A sign-in line or a
+  tablet's may have 256. Neither counts the LF or CR LF at its end.
 - A connection is closed after 10 seconds of silence before it signs in, or an hour after. It's
   also closed if one line takes 30 seconds to arrive. A line with no end is never run.
 - The server won't start if a tablet's token is also a teacher's.
