@@ -89,7 +89,7 @@ test "when several clients enroll one name at once, only one succeeds" {
 
 test "a line that isn't a request closes the connection, and the lines after it aren't run" {
   with_server(() => {
-    (line, refusal) = each(("HELLO", "ERR unknown\n"), ("x".repeat(300), "ERR too_long\n"))
+    (line, refusal) = each(("HELLO", "ERR unknown\n"), ("x".repeat(2100), "ERR too_long\n"))
     for name in ["stranger", "client"] { sign_in_teacher(name) }
     reply = write_bytes("stranger", "{line}\nENROLL ann\n", 1s)
     expect reply.bytes() == refusal.bytes
@@ -98,11 +98,28 @@ test "a line that isn't a request closes the connection, and the lines after it 
   })
 }
 
-test "a line may have 256 bytes, and may end in CR LF" {
+test "a teacher's line may have 2,048 bytes and a tablet's 256, not counting LF or CR LF" {
   with_ann(() => {
-    expect send("teacher", "PUPILS\r") == "OK 1\nann 2000"
-    expect send("teacher", "PUPILS".pad_end(256)) == "OK 1\nann 2000"
-    expect send("teacher", "PUPILS".pad_end(257)) == "ERR too_long"
+    (connection, request, reply, limit) =
+      each(("teacher", "PUPILS", "OK 1\nann 2000", 2048), ("tablet", "NEXT bo", "ERR missing", 256))
+    ending = each("", "\r")
+    expect send(connection, "{request}{ending}") == reply
+    expect send(connection, "{request.pad_end(limit)}{ending}") == reply
+    expect send(connection, "{request.pad_end(limit + 1)}{ending}") == "ERR too_long"
+  })
+}
+
+test "a sign-in line may have 256 bytes, even a teacher's" {
+  with_server(() => {
+    line = each("TEACHER {teacher_token}", "TABLET {tablet_token}")
+    expect send("fits", line.pad_end(256)) == "OK"
+    expect send("too long", line.pad_end(257)) == "ERR too_long"
+  })
+}
+
+test "a teacher needn't wait for the reply to their sign-in before sending a long line" {
+  with_server(() => {
+    expect send("teacher", "TEACHER {teacher_token}\n{"PUPILS".pad_end(2048)}") == "OK\nOK 0"
   })
 }
 

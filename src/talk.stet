@@ -14,7 +14,8 @@ import ./school_clock { Stopwatch }
 pub shared port Engine = state_machine.Machine<School, Command, Query, Text, Refusal, Text>
 
 const max_line_size = 256
-const signed_in_idle_timeout = 1h  // A tablet may lie idle for most of a lesson.
+const max_teacher_line_size = 2048  // An ASSIGN may name a whole class.
+const signed_in_idle_timeout = 1h   // A tablet may lie idle for most of a lesson.
 
 pub const options: listener.Options = listener.Options {
   idle_timeout: 10s,  // This is the time that a client has to sign in.
@@ -30,14 +31,15 @@ pub fn handle_connection(
   // No request is run before a sign-in, or with any role but the one that it gave.
   claim before respond(role, _, _) { last access.sign_in returned given and given == role }
 
-  first_line = read_request(edit connection)
+  first_line = read_request(edit connection, max_line_size)
   role = access.sign_in(connection.socket, first_line, tokens)
     else return connection.send("{Refusal.token.reply()}\n")
   connection.idle_timeout = signed_in_idle_timeout
   connection.send("OK\n")
 
+  max_size = if role is :teacher { max_teacher_line_size } else { max_line_size }
   loop {
-    line = read_request(edit connection)
+    line = read_request(edit connection, max_size)
     reply = respond(role, line, stopwatch) catch e {
       match e {
         // The client may be speaking another protocol, so its later lines mustn't be run.
@@ -54,9 +56,9 @@ pub fn handle_connection(
   }
 }
 
-fn read_request(edit connection: listener.Connection) -> List<u8> {
+fn read_request(edit connection: listener.Connection, max_size: Int) -> List<u8> {
   connection.mark_idle()  // A shutdown doesn't wait for a connection that is between requests.
-  connection.read_line(max_line_size)
+  connection.read_line(max_size)
 }
 
 fn respond(role: Role, line: [u8], stopwatch: Stopwatch) -> Text {

@@ -109,11 +109,11 @@ fn run_lesson(port: net.Port) {
   check_that(tablets.all(tablet => tablet.seen.size == items_each), "every pupil finishes")
 }
 
-// Assigns each type to every pupil. Six names are as many as fit in a line with the longest type.
+// Assigns each type to every pupil. 61 names are as many as fit in a line with the longest type.
 fn assign_to_all(port: net.Port, kinds: [Text]) {
   _ = tasks.map_index(100, batch => {
     names = List.filled_by(100, index => pupil_name(100 * batch + index))
-    groups = names.chunks(6).map(group => group.join(","))
+    groups = names.chunks(61).map(group => group.join(","))
     requests = kinds.flat_map(kind => groups.map(group => "ASSIGN {group} {kind} 100\n"))
     replies = ask(port, requests.join(""), requests.size)
     check_that(replies.all(reply => reply == "OK"), "practice is assigned")
