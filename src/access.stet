@@ -40,8 +40,8 @@ fn is_valid(socket: net.Conn, token: Str, tokens: config.Tokens) -> Bool {
 pub fn Role.may_send(self, request: Request) -> Bool {
   match request {
     :command(:next(_, _, _) | :answer(_, _, _)) => true
-    :command(:enroll(_) | :reset(_) | :assign(_, _, _) | :unassign(_, _)) | :query(_) =>
-      self is :teacher
+    :command(:enroll(_) | :reset(_) | :remove(_) | :assign(_, _, _) | :unassign(_, _))
+      | :query(_) => self is :teacher
     :command(:stop(_)) => false
   }
 }

@@ -16,6 +16,7 @@ pub type Command =
   | stop(reading: Reading)  // The server sends this itself, as it shuts down.
   | assign(names: Set<Name>, kind: Kind, count: Count)
   | unassign(name: Name, kind: Kind)
+  | remove(name: Name)
 
 pub Command is Bytes
 
@@ -23,7 +24,7 @@ pub spec fn Command.is_for(self, pupil: Name) -> Bool {
   match self {
     :enroll(name) | :next(name, _, _) | :answer(name, _, _) | :reset(name) => name == pupil
     :assign(names, _, _) => names.has(pupil)
-    :unassign(name, _) => name == pupil
+    :unassign(name, _) | :remove(name) => name == pupil
     :stop(_) => false
   }
 }
@@ -36,11 +37,13 @@ pub fn run(edit school: School, command: Command) -> Text fails Refusal {
     command.is_for(name) or identical(school.pupils.get(name), (old school).pupils.get(name))
   }
 
+  claim command is :enroll(_) | :remove(_) or school.keeps_roll(old school)
   claim if command is :stop(_) { identical(school.pupils, (old school).pupils) }
   claim command is :answer(_, _, _) or identical(school.kinds, (old school).kinds)
-  claim command is :answer(_, _, _) | :reset(_) or school.keeps_pupils_ratings(old school)
+  claim command is :answer(_, _, _) | :reset(_) | :remove(_)
+    or school.keeps_pupils_ratings(old school)
   claim command is :answer(_, _, _) or school.credits_no_work(old school)
-  claim command is :reset(_) | :unassign(_, _) or school.loses_no_work(old school)
+  claim command is :reset(_) | :remove(_) | :unassign(_, _) or school.loses_no_work(old school)
 
   match command {
     :enroll(name) => {
@@ -58,6 +61,10 @@ pub fn run(edit school: School, command: Command) -> Text fails Refusal {
     }
     :reset(name) => {
       school.reset(name)
+      "OK"
+    }
+    :remove(name) => {
+      school.remove(name)
       "OK"
     }
     :assign(names, kind, count) => {

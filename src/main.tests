@@ -177,7 +177,7 @@ test "a request that's denied changes nothing, and doesn't say whether the pupil
   with_ann(() => {
     answer_wrongly("ann")
     reports = ["PUPILS", "RATINGS ann"].map(request => send("teacher", request))
-    for verb in ["ENROLL", "RESET", "RATINGS", "WEAKEST"] {
+    for verb in ["ENROLL", "RESET", "REMOVE", "RATINGS", "WEAKEST"] {
       for name in ["ann", "bo"] { expect send("tablet", "{verb} {name}") == "ERR denied" }
     }
 

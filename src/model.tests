@@ -97,6 +97,7 @@ fn PlainPupil.unfinished(self) -> List<PlainAssignment> {
 
 type PlainSchool {
   pupils: Map<Text, PlainPupil> = Map(),
+  sent_before_removal: Map<Text, List<SentItem>> = Map(),
   ratings: Map<ItemType, Int> = Map.of(ItemType.all, each => (each, 1500 + 100 * Int(each))),
   now: Duration = 0s,
   last_assignment_id: Int = 0,
@@ -106,7 +107,13 @@ type PlainSchool {
 
 fn PlainSchool.enroll(edit self, name: Str) -> Text {
   if @pupils.has(name) { return "ERR exists" }
-  @pupils[name] = PlainPupil {}
+  @pupils[name] = PlainPupil { sent: @sent_before_removal.get(name) else [] }
+  "OK"
+}
+
+fn PlainSchool.remove(edit self, name: Str) -> Text {
+  pupil = @pupils.swap_remove(name) else return "ERR missing"
+  @sent_before_removal[name] = pupil.sent
   "OK"
 }
 
@@ -214,6 +221,12 @@ fn PlainSchool.check_reports(self, edit server: Server) {
   expect server.send("ASSIGNMENTS")
     == listing(@pupils.keys().sorted().flat_map(name => @pupils[name].assignment_lines(name)))
 
+  for name in @sent_before_removal.keys().filter(name => not @pupils.has(name)) {
+    for report in ["RATINGS", "WEAKEST", "ASSIGNMENTS"] {
+      expect server.send("{report} {name}") == "ERR missing"
+    }
+  }
+
   for name, pupil in @pupils {
     expect server.send("ASSIGNMENTS {name}") == listing(pupil.assignment_lines(name))
 
@@ -236,6 +249,7 @@ type Group = List<Who> where it.size <= 3
 type Step =
   | enroll(Who)
   | reset(Who)
+  | remove(Who)
   | assign(Group, ItemType, count: u8)
   | unassign(Who, ItemType)
   | next(Who)
@@ -249,6 +263,7 @@ fn PlainSchool.take_step(edit self, edit server: Server, step: Step) {
   match step {
     :enroll(who) => expect server.send("ENROLL {who.name}") == @enroll(who.name)
     :reset(who) => expect server.send("RESET {who.name}") == @reset(who.name)
+    :remove(who) => expect server.send("REMOVE {who.name}") == @remove(who.name)
     :assign(group, item_type, count) => {
       names = group.map(who => "{who.name}")
       expect server.send("ASSIGN {names.join(",")} {item_type.name} {count}")
@@ -356,6 +371,35 @@ test "an assigned item stays open, and still counts, after its pupil is told to 
   plain = play(steps + [:answer(:bo, false, true)], 1)
   expect plain.has_met_quota
   expect plain.pupils["bo"].assignment_lines("bo") == ["bo short_division 1 1 0"]
+}
+
+// ann has had every item of an assigned type, and has an item open, and bo has had a few.
+test "they agree on every short mix of removing pupils, enrolling them again and passing time" {
+  set_time_limit(120s)
+  choices: List<Step> = [
+    :remove(:ann),
+    :remove(:bo),
+    :enroll(:ann),
+    :answer(:ann, false, true),
+    :next(:bo),
+    :pass_time(299),
+    :restart(5),
+  ]
+
+  opening: List<Step> = [
+    :assign([:ann, :bo], :add_to_10, 100),
+    :practice(:bo, 2, 1),
+    :practice(:ann, 44, 1),
+    :next(:ann),
+  ]
+  mix = List.filled_by(4, _ => each(choices))
+  ending: List<Step> = [:enroll(:ann), :assign([:ann], :add_to_10, 5), :practice(:ann, 3, 1)]
+  _ = play(opening + mix + ending, 1)
+}
+
+test "a pupil who is removed and enrolled again is still held to the quota" {
+  steps = List.filled(1000, Step.next(:bo)) + [:remove(:bo), :enroll(:bo), :next(:bo)]
+  expect play(steps, 1).has_met_quota
 }
 
 // The last build without assignments saved this. ann had got one item wrong, and had 15 - 9 open.

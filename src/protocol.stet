@@ -18,6 +18,7 @@ pub fn parse(line: [u8], reading: Reading, seed: Int) -> Request {
       :command(:answer(parse_name(name), parse_number(number), parse_number(given)))
     ["ENROLL", name] => :command(:enroll(parse_name(name)))
     ["RESET", name] => :command(:reset(parse_name(name)))
+    ["REMOVE", name] => :command(:remove(parse_name(name)))
     ["ASSIGN", names, kind, count] =>
       :command(:assign(parse_names(names), parse_kind(kind), parse_count(count)))
     ["UNASSIGN", name, kind] => :command(:unassign(parse_name(name), parse_kind(kind)))
@@ -27,7 +28,8 @@ pub fn parse(line: [u8], reading: Reading, seed: Int) -> Request {
     ["WEAKEST", name] => :query(:weakest(parse_name(name)))
     ["ASSIGNMENTS"] => :query(:all_assignments)
     ["ASSIGNMENTS", name] => :query(:assignments(parse_name(name)))
-    ["NEXT" | "ANSWER" | "ENROLL" | "RESET" | "ASSIGN" | "UNASSIGN", ..] => fail Refusal.bad
+    ["NEXT" | "ANSWER" | "ENROLL" | "RESET" | "REMOVE" | "ASSIGN" | "UNASSIGN", ..] =>
+      fail Refusal.bad
     ["PUPILS" | "TYPES" | "RATINGS" | "WEAKEST" | "ASSIGNMENTS", ..] => fail Refusal.bad
     else => fail Refusal.unknown
   }

@@ -15,6 +15,7 @@ test "an argument that's missing or extra is bad, and doesn't close the connecti
     "ANSWER ann 1 2",
     "ENROLL ann",
     "RESET ann",
+    "REMOVE ann",
     "RATINGS ann",
     "WEAKEST ann",
     "ASSIGN ann add_to_10 5",

@@ -42,6 +42,12 @@ pub Pupil is Bytes
 
 pub fn Pupil.new() -> Pupil { Pupil {} }
 
+// A pupil who starts again, with no ratings or assignments. Their history stays, so that no item
+// comes back early, and so does the count, so that a late answer can't be taken for a new item's.
+pub fn Pupil.afresh(take history: History, served_count: Size) -> Pupil {
+  Pupil { history, served_count }
+}
+
 // The pupil has the first rating, no answers, no assignments and no open item.
 pub spec fn Pupil.is_fresh(self) -> Bool {
   @rating == 2000
@@ -249,13 +255,4 @@ pub fn Pupil.unassign(edit self, kind: Kind) {
   if @purpose is :assigned and @open_item?.kind == kind { @purpose = :withdrawn }
 }
 
-// Starts the pupil's ratings afresh, with no assignments. The history stays, so that no item comes
-// back early, and so does the count, so that a late answer can't be taken for a new item's.
-pub fn Pupil.reset(edit self) {
-  self = Pupil {
-    history: @history,
-    served_count: @served_count,
-    assignments: Assignments.new(),
-    purpose: :ordinary,
-  }
-}
+pub fn Pupil.reset(edit self) { self = Pupil.afresh(@history, @served_count) }

@@ -3,8 +3,9 @@ must only panic explicitly
 
 import bytes { Bytes }
 import ./assignments { Count }
-import ./history
+import ./history { History }
 import ./items { Kind }
+import ./leavers { Leavers }
 import ./pupil { Mark, Pupil, Served }
 import ./ratings { KindRatings }
 import ./refusal { Refusal }
@@ -22,35 +23,57 @@ pub type School {
   pub readonly pupils: Map<Name, Pupil> = Map(),
   pub readonly kinds: KindRatings = KindRatings.new(),
   pub readonly clock: SchoolClock = SchoolClock.new(),
+  pub readonly leavers: Leavers = Leavers.new(),
 }
   // These also bind any method that's added later.
   claim every method { @keeps_windows(old self) and @reopens_no_item(old self) }
   claim every method except [serve, stop] { @clock == old @clock }
   claim every method except [answer] { identical(@kinds, old @kinds) }
-  claim every method except [answer, reset] { @keeps_pupils_ratings(old self) }
-  claim every method except [answer, reset, assign, unassign] { @keeps_assignments(old self) }
-  claim every method except [serve, answer, reset, unassign] { @keeps_open_items(old self) }
+  claim every method except [enroll, remove] { @keeps_roll(old self) }
+  claim every method except [answer, reset, remove] { @keeps_pupils_ratings(old self) }
+  claim every method except [answer, reset, remove, assign, unassign] {
+    @keeps_assignments(old self)
+  }
+  claim every method except [serve, answer, reset, remove, unassign] { @keeps_open_items(old self) }
   claim every method except [answer] { @credits_no_work(old self) }
-  claim every method except [reset, unassign] { @loses_no_work(old self) }
+  claim every method except [reset, remove, unassign] { @loses_no_work(old self) }
 
 pub School is Bytes
 
-// Time hasn't gone back, and no pupil's cooldown window has been cut short.
+// The windows that go with a name, whether or not it's enrolled.
+pub spec fn School.history_of(self, name: Name) -> History {
+  if @pupils.get(name) is some(pupil) { return pupil.history }
+  @leavers.by_name.get(name)?.history else History.new()
+}
+
+// The number of the last item that was served under a name, whether or not it's enrolled.
+pub spec fn School.last_number_of(self, name: Name) -> Int {
+  if @pupils.get(name) is some(pupil) { return pupil.served_count }
+  @leavers.by_name.get(name)?.served_count else 0
+}
+
+// Time hasn't gone back, and no cooldown window has been cut short, not even a removed pupil's.
 pub spec fn School.keeps_windows(self, earlier: School) -> Bool {
-  @clock.now >= earlier.clock.now and every name, was in earlier.pupils {
-    @pupils.get(name) is some(pupil) and pupil.history.remembers(was.history, @clock.now)
+  @clock.now >= earlier.clock.now and every name: Name {
+    @history_of(name).remembers(earlier.history_of(name), @clock.now)
   }
 }
 
-// No item number is used again, and an item that was closed stays closed.
+// No item number is used again, and an item that was closed or whose pupil was removed stays
+// closed.
 pub spec fn School.reopens_no_item(self, earlier: School) -> Bool {
-  every name, was in earlier.pupils {
-    @pupils.get(name) is some(pupil)
-      and pupil.served_count >= was.served_count
-      and (pupil.served_count > was.served_count
-        or pupil.open_item is none
-        or pupil.open_item == was.open_item)
+  every name: Name {
+    open_item = @pupils.get(name)?.open_item
+    @last_number_of(name) >= earlier.last_number_of(name)
+      and (@last_number_of(name) > earlier.last_number_of(name)
+        or open_item is none
+        or open_item == earlier.pupils.get(name)?.open_item)
   }
+}
+
+// No pupil has come or gone.
+pub spec fn School.keeps_roll(self, earlier: School) -> Bool {
+  every name: Name { @pupils.has(name) == earlier.pupils.has(name) }
 }
 
 pub spec fn School.keeps_pupils_ratings(self, earlier: School) -> Bool {
@@ -137,7 +160,17 @@ pub fn School.enroll(edit self, name: Name) {
 
   if @pupils.has(name) { fail Refusal.exists }
   if @pupils.size >= max_pupils { fail Refusal.full }
-  @pupils[name] = Pupil.new()
+  @pupils[name] = @leavers.admit(name)
+}
+
+pub fn School.remove(edit self, name: Name) {
+  claim succeeds == (old @pupils).has(name)
+  claim not @pupils.has(name)
+  claim if succeeds { @pupils.size == (old @pupils).size - 1 } else { identical(self, old self) }
+  claim @keeps_others(old self, name)
+
+  pupil = @pupils.swap_remove(name) else fail Refusal.missing
+  @leavers.add(name, pupil)
 }
 
 pub fn School.serve(edit self, name: Name, reading: Reading, seed: Int) -> Served {

@@ -8,6 +8,10 @@ test "a school holds 10,000 pupils, and no more" {
 
   expect school.enroll("ann") fails :full
   expect school.enroll("pupil-0") fails :exists
+
+  school.remove("pupil-0")
+  school.enroll("ann")
+  expect school.enroll("pupil-0") fails :full
 }
 
 test "a pupil who has had every item that suits them is told to wait" {
@@ -28,7 +32,13 @@ test "a pupil who has had every item that suits them is told to wait" {
   expect school.serve("ann", Reading { ..at_start, uptime: 10m }, 0).number == served + 1
 }
 
-type Action = practice(count: u8, is_right: Bool) | reset | pass_time(seconds: u8) | restart
+type Action =
+  | practice(count: u8, is_right: Bool)
+  | reset
+  | remove_and_enroll
+  | pass_time(seconds: u8)
+  | restart
+
 type Step { is_ann: Bool, action: Action }
 
 test "whatever pupils and teachers do, no item comes back early" (steps: List<Step>) {
@@ -51,6 +61,10 @@ test "whatever pupils and teachers do, no item comes back early" (steps: List<St
         _ = school.answer(name, served.number, if is_right { served.item.answer } else { -1 })
       }
       :reset => school.reset(name)
+      :remove_and_enroll => {
+        school.remove(name)
+        school.enroll(name)
+      }
       :pass_time(seconds) => uptime += 1s * seconds
       :restart => school = bytes.try_decode<School>(bytes.encode(school)) else panic("unreadable")
     }
