@@ -7,7 +7,12 @@ import ./history { History }
 import ./pupil { Pupil }
 import ./school { Name }
 
-pub type Leaver { pub readonly history: History, pub readonly served_count: Size }
+pub type Leaver {
+  pub readonly history: History,
+  pub readonly served_count: Size,
+  last_window_end: Moment,
+}
+  claim every _, until in @history.cooling_until { until <= @last_window_end }
 
 pub Leaver is Bytes
 
@@ -17,8 +22,22 @@ pub Leavers is Bytes
 
 pub fn Leavers.new() -> Leavers { Leavers {} }
 
+// Nothing is kept of a pupil who never had an item, such as one whose name was mistyped.
 pub fn Leavers.add(edit self, name: Name, pupil: Pupil) {
-  @by_name[name] = Leaver { history: pupil.history, served_count: pupil.served_count }
+  last_window_end = pupil.history.cooling_until.values().max()
+  if last_window_end is none and pupil.served_count == 0 { return }
+  @by_name[name] = Leaver {
+    history: pupil.history,
+    served_count: pupil.served_count,
+    last_window_end: last_window_end else Moment.epoch(),
+  }
+}
+
+// Leavers don't count toward the school's size, so their histories would otherwise fill its memory.
+pub fn Leavers.drop_ended_windows(edit self, now: Moment) {
+  for _, edit leaver in @by_name {
+    if leaver.last_window_end <= now { leaver.history = History.new() }
+  }
 }
 
 // Returns a fresh pupil, with any windows and item numbers that were kept under this name.

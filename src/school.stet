@@ -171,6 +171,7 @@ pub fn School.remove(edit self, name: Name) {
 
   pupil = @pupils.swap_remove(name) else fail Refusal.missing
   @leavers.add(name, pupil)
+  @leavers.drop_ended_windows(@clock.now)
 }
 
 pub fn School.serve(edit self, name: Name, reading: Reading, seed: Int) -> Served {

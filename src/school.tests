@@ -32,6 +32,30 @@ test "a pupil who has had every item that suits them is told to wait" {
   expect school.serve("ann", Reading { ..at_start, uptime: 10m }, 0).number == served + 1
 }
 
+test "a removed pupil's windows are kept until the last has ended, and their item number for good" {
+  var school = School.new()
+  for name in ["ann", "bo", "typo"] { school.enroll(name) }
+
+  // ann's first window is the one that ends last.
+  for kind in [Kind.long_multiplication, :add_to_10] {
+    school.assign(Set.of(["ann"]), kind, 1)
+    served = school.serve("ann", Reading { start_date: morning, uptime: 0s }, 0)
+    _ = school.answer("ann", served.number, -1)
+  }
+
+  school.remove("ann")
+  (uptime, windows_left) = each((24h - 1us, 2), (24h, 0))
+  later = Reading { start_date: morning, uptime }
+  _ = school.serve("bo", later, 0)
+  school.remove("typo")
+  expect school.leavers.by_name.keys() == ["ann"]
+  expect school.leavers.by_name["ann"].history.cooling_until.size == windows_left
+
+  school.enroll("ann")
+  expect school.leavers.by_name.is_empty()
+  expect school.serve("ann", later, 0).number == 3
+}
+
 type Action =
   | practice(count: u8, is_right: Bool)
   | reset
