@@ -712,97 +712,195 @@ fn answer_assigned(name: Str, item: test_pupil.SeenItem, is_right: Bool) {
 const first_points =
   Map<Text, Int>.of_pairs([("add_to_20", 14), ("subtract_to_20", 23), ("add_2_digit", 35)])
 
+// Returns the type of ann's item 5, and cy's item 48, which is left open.
+fn practice_with_three_pupils() -> (Text, test_pupil.SeenItem) {
+  for name in ["bob", "cy"] { expect send("teacher", "ENROLL {name}") == "OK" }
+
+  // Assigned answers move only the assignment, and the pupil's rating in that type.
+  expect send("teacher", "ASSIGN ann,bob long_multiplication 3") == "OK"
+  for number in [1, 2] {
+    item = next_item("ann", number)
+    expect item.kind == "long_multiplication"
+    answer_assigned("ann", item, is_right: number == 1)
+  }
+
+  expect send("teacher", "ASSIGNMENTS")
+    == "OK 2\nann long_multiplication 3 1 1\nbob long_multiplication 3 0 0"
+  expect send("teacher", "RATINGS ann") == "OK 2\noverall 2000 0 0\nlong_multiplication 2096 1 1"
+  expect test_pupil.ratings(send("teacher", "TYPES"))["long_multiplication"] == 3000
+
+  // A dropped item doesn't count, and ordinary items follow a finished assignment.
+  dropped = next_item("ann", 3)
+  third = next_item("ann", 4)
+  expect dropped.kind == "long_multiplication" and third.kind == "long_multiplication"
+  expect send("tablet", "ANSWER ann 3 {dropped.answer}") == "ERR stale"
+  answer_assigned("ann", third, is_right: true)
+  expect send("teacher", "ASSIGNMENTS ann") == "OK 1\nann long_multiplication 3 2 1"
+  ordinary = next_item("ann", 5)
+  expect first_points.has(ordinary.kind)
+
+  // A request that's refused assigns nothing.
+  expect send("teacher", "ASSIGN cy,bob long_multiplication 5") == "ERR exists"
+  expect send("teacher", "ASSIGN cy,bob,zed long_multiplication 5") == "ERR missing"
+  for rest in [
+    "cy,cy add_to_10 5", "cy, add_to_10 5", "zed fractions 5", "cy add_to_10 0",
+    "cy add_to_10 101",
+  ] {
+    expect send("teacher", "ASSIGN {rest}") == "ERR bad"
+  }
+
+  expect send("teacher", "UNASSIGN cy add_to_10") == "ERR missing"
+  for request in ["ASSIGN cy add_to_10 5", "UNASSIGN bob long_multiplication", "ASSIGNMENTS"] {
+    expect send("tablet", request) == "ERR denied"
+  }
+
+  expect send("teacher", "ASSIGNMENTS cy") == "OK 0"
+
+  // An assignment with no free item gives way to the next, and then to ordinary items.
+  expect send("teacher", "ASSIGN cy add_to_10 100") == "OK"
+  expect send("teacher", "ASSIGN cy short_division 1") == "OK"
+  sums = List.filled_by(45, index => next_item("cy", index + 1))
+  expect sums.all(item => item.kind == "add_to_10")
+  expect Set.of(sums.map(item => item.question)).size == 45
+  division = next_item("cy", 46)
+  expect division.kind == "short_division"
+  answer_assigned("cy", division, is_right: false)
+  expect first_points.has(next_item("cy", 47).kind)
+  cys_lines = "OK 2\ncy add_to_10 100 0 0\ncy short_division 1 0 1"
+  expect send("teacher", "ASSIGNMENTS cy") == cys_lines
+
+  // An item whose assignment was removed doesn't count toward a new one.
+  withdrawn = next_item("bob", 1)
+  expect withdrawn.kind == "long_multiplication"
+  expect send("teacher", "UNASSIGN bob long_multiplication") == "OK"
+  expect send("teacher", "ASSIGN bob long_multiplication 2") == "OK"
+  answer_assigned("bob", withdrawn, is_right: true)
+  expect send("teacher", "ASSIGNMENTS bob") == "OK 1\nbob long_multiplication 2 0 0"
+  expect send("teacher", "RATINGS bob") == "OK 2\noverall 2000 0 0\nlong_multiplication 2096 1 0"
+
+  // Nor does an ordinary item that was open when its type was assigned.
+  expect send("teacher", "ASSIGN ann {ordinary.kind} 2") == "OK"
+  expect send("teacher", "ASSIGN ann long_multiplication 1") == "OK"
+  points = first_points[ordinary.kind]
+  expect send("tablet", "ANSWER ann 5 {ordinary.answer}")
+    == "OK right {ordinary.answer} {points} {2000 + points}"
+  anns_lines = "OK 2\nann {ordinary.kind} 2 0 0\nann long_multiplication 1 0 0"
+  expect send("teacher", "ASSIGNMENTS ann") == anns_lines
+
+  // An assigned item that's open still counts after a kill.
+  open = next_item("bob", 2)
+  kill()
+  start([])
+  reconnect()
+  answer_assigned("bob", open, is_right: false)
+  expect send("teacher", "ASSIGNMENTS bob") == "OK 1\nbob long_multiplication 2 0 1"
+  expect send("teacher", "ASSIGNMENTS ann") == anns_lines
+  expect send("teacher", "ASSIGNMENTS cy") == cys_lines
+
+  // A reset removes assignments, but a new one can't bring an item back early.
+  expect send("teacher", "RESET cy") == "OK"
+  expect send("teacher", "ASSIGNMENTS cy") == "OK 0"
+  expect send("teacher", "ASSIGN cy add_to_10 5") == "OK"
+  last = next_item("cy", 48)
+  expect last.kind is "add_to_20" | "subtract_to_20" | "add_2_digit"
+  (ordinary.kind, last)
+}
+
 test "three pupils are set practice, do it and are followed up, through a kill and a reset" {
+  with_ann(() => { _ = practice_with_three_pupils() })
+}
+
+test "those pupils are then removed, through a kill, and others fill their places" {
+  set_time_limit(120s)
   with_ann(() => {
-    for name in ["bob", "cy"] { expect send("teacher", "ENROLL {name}") == "OK" }
+    (anns_kind, cys_item) = practice_with_three_pupils()
 
-    // Assigned answers move only the assignment, and the pupil's rating in that type.
-    expect send("teacher", "ASSIGN ann,bob long_multiplication 3") == "OK"
-    for number in [1, 2] {
-      item = next_item("ann", number)
-      expect item.kind == "long_multiplication"
-      answer_assigned("ann", item, is_right: number == 1)
+    // A request that's refused removes nobody.
+    pupils = send("teacher", "PUPILS")
+    expect send("tablet", "REMOVE cy") == "ERR denied"
+    expect send("teacher", "REMOVE zed") == "ERR missing"
+    for request in ["REMOVE", "REMOVE Cy", "REMOVE bob,cy", "REMOVE bob cy"] {
+      expect send("teacher", request) == "ERR bad"
     }
 
-    expect send("teacher", "ASSIGNMENTS")
-      == "OK 2\nann long_multiplication 3 1 1\nbob long_multiplication 3 0 0"
-    expect send("teacher", "RATINGS ann") == "OK 2\noverall 2000 0 0\nlong_multiplication 2096 1 1"
-    expect test_pupil.ratings(send("teacher", "TYPES"))["long_multiplication"] == 3000
+    expect send("teacher", "PUPILS") == pupils
+    expect test_pupil.ratings(pupils).keys() == ["ann", "bob", "cy"]
 
-    // A dropped item doesn't count, and ordinary items follow a finished assignment.
-    dropped = next_item("ann", 3)
-    third = next_item("ann", 4)
-    expect dropped.kind == "long_multiplication" and third.kind == "long_multiplication"
-    expect send("tablet", "ANSWER ann 3 {dropped.answer}") == "ERR stale"
-    answer_assigned("ann", third, is_right: true)
-    expect send("teacher", "ASSIGNMENTS ann") == "OK 1\nann long_multiplication 3 2 1"
-    ordinary = next_item("ann", 5)
-    expect first_points.has(ordinary.kind)
-
-    // A request that's refused assigns nothing.
-    expect send("teacher", "ASSIGN cy,bob long_multiplication 5") == "ERR exists"
-    expect send("teacher", "ASSIGN cy,bob,zed long_multiplication 5") == "ERR missing"
-    for rest in [
-      "cy,cy add_to_10 5", "cy, add_to_10 5", "zed fractions 5", "cy add_to_10 0",
-      "cy add_to_10 101",
+    // A removed pupil is like one who was never enrolled.
+    expect send("teacher", "REMOVE cy") == "OK"
+    expect send("tablet", "ANSWER cy 48 {cys_item.answer}") == "ERR missing"
+    for request in [
+      "NEXT cy",
+      "RATINGS cy",
+      "WEAKEST cy",
+      "RESET cy",
+      "ASSIGNMENTS cy",
+      "UNASSIGN cy add_to_10",
+      "ASSIGN bob,cy add_to_20 5",
+      "REMOVE cy",
     ] {
-      expect send("teacher", "ASSIGN {rest}") == "ERR bad"
+      expect send("teacher", request) == "ERR missing"
     }
 
-    expect send("teacher", "UNASSIGN cy add_to_10") == "ERR missing"
-    for request in ["ASSIGN cy add_to_10 5", "UNASSIGN bob long_multiplication", "ASSIGNMENTS"] {
-      expect send("tablet", request) == "ERR denied"
-    }
+    expect send("teacher", "ASSIGNMENTS") == """
+      OK 3
+      ann {anns_kind} 2 0 0
+      ann long_multiplication 1 0 0
+      bob long_multiplication 2 0 1
+      """
 
-    expect send("teacher", "ASSIGNMENTS cy") == "OK 0"
+    // No points are given back.
+    types = send("teacher", "TYPES")
+    expect send("teacher", "REMOVE ann") == "OK"
+    expect send("teacher", "TYPES") == types
+    expect send("teacher", "PUPILS") == "OK 1\nbob 2000"
 
-    // An assignment with no free item gives way to the next, and then to ordinary items.
-    expect send("teacher", "ASSIGN cy add_to_10 100") == "OK"
-    expect send("teacher", "ASSIGN cy short_division 1") == "OK"
-    sums = List.filled_by(45, index => next_item("cy", index + 1))
-    expect sums.all(item => item.kind == "add_to_10")
-    expect Set.of(sums.map(item => item.question)).size == 45
-    division = next_item("cy", 46)
-    expect division.kind == "short_division"
-    answer_assigned("cy", division, is_right: false)
-    expect first_points.has(next_item("cy", 47).kind)
-    cys_lines = "OK 2\ncy add_to_10 100 0 0\ncy short_division 1 0 1"
-    expect send("teacher", "ASSIGNMENTS cy") == cys_lines
-
-    // An item whose assignment was removed doesn't count toward a new one.
-    withdrawn = next_item("bob", 1)
-    expect withdrawn.kind == "long_multiplication"
-    expect send("teacher", "UNASSIGN bob long_multiplication") == "OK"
-    expect send("teacher", "ASSIGN bob long_multiplication 2") == "OK"
-    answer_assigned("bob", withdrawn, is_right: true)
-    expect send("teacher", "ASSIGNMENTS bob") == "OK 1\nbob long_multiplication 2 0 0"
-    expect send("teacher", "RATINGS bob") == "OK 2\noverall 2000 0 0\nlong_multiplication 2096 1 0"
-
-    // Nor does an ordinary item that was open when its type was assigned.
-    expect send("teacher", "ASSIGN ann {ordinary.kind} 2") == "OK"
-    expect send("teacher", "ASSIGN ann long_multiplication 1") == "OK"
-    points = first_points[ordinary.kind]
-    expect send("tablet", "ANSWER ann 5 {ordinary.answer}")
-      == "OK right {ordinary.answer} {points} {2000 + points}"
-    anns_lines = "OK 2\nann {ordinary.kind} 2 0 0\nann long_multiplication 1 0 0"
-    expect send("teacher", "ASSIGNMENTS ann") == anns_lines
-
-    // An assigned item that's open still counts after a kill.
-    open = next_item("bob", 2)
     kill()
     start([])
     reconnect()
-    answer_assigned("bob", open, is_right: false)
-    expect send("teacher", "ASSIGNMENTS bob") == "OK 1\nbob long_multiplication 2 0 1"
-    expect send("teacher", "ASSIGNMENTS ann") == anns_lines
-    expect send("teacher", "ASSIGNMENTS cy") == cys_lines
+    expect send("teacher", "PUPILS") == "OK 1\nbob 2000"
+    expect send("tablet", "NEXT ann") == "ERR missing"
+    expect next_item("bob", 3).kind == "long_multiplication"
 
-    // A reset removes assignments, but a new one can't bring an item back early.
-    expect send("teacher", "RESET cy") == "OK"
-    expect send("teacher", "ASSIGNMENTS cy") == "OK 0"
-    expect send("teacher", "ASSIGN cy add_to_10 5") == "OK"
-    expect next_item("cy", 48).kind is "add_to_20" | "subtract_to_20" | "add_2_digit"
+    // A pupil who comes back starts afresh.
+    for request in ["ENROLL dee", "ASSIGN dee tables_to_5 5", "REMOVE dee", "ENROLL dee"] {
+      expect send("teacher", request) == "OK"
+    }
+
+    expect send("teacher", "RATINGS dee") == "OK 1\noverall 2000 0 0"
+    expect send("teacher", "ASSIGNMENTS dee") == "OK 0"
+
+    // One line holds a large class.
+    class = List.filled_by(
+      60,
+      index => "a".repeat(index / 2 + 1).pad_end(32, if index % 2 == 0 { 'b' } else { 'c' }),
+    )
+    enroll_all(class)
+    request = "ASSIGN {class.join(",")} short_multiplication 100"
+    expect request.size == 2011 and send("teacher", request) == "OK"
+    expect send("teacher", "ASSIGNMENTS").starts_with("OK 61\n")
+    sign_in_teacher("other teacher")
+    sign_in_tablet("other tablet")
+    expect send("other teacher", "PUPILS".pad_end(2049)) == "ERR too_long"
+    expect send("other tablet", "NEXT bob".pad_end(257)) == "ERR too_long"
+
+    // A place is free at once, and isn't held for the pupil who had it.
+    enroll_all(List.filled_by(10_000 - 62, index => "pupil-{index}"))
+    expect send("teacher", "ENROLL eve") == "ERR full"
+    expect send("teacher", "REMOVE dee") == "OK"
+    expect send("teacher", "ENROLL eve") == "OK"
+    expect send("teacher", "ENROLL dee") == "ERR full"
   })
+}
+
+fn enroll_all(names: [Text]) {
+  for batch in names.chunks(500) {
+    requests = batch.map(name => "ENROLL {name}\n").join("")
+    replies = "OK\n".repeat(batch.size)
+    expect write_bytes_until("teacher", requests, 60s, reply => reply.bytes().size >= replies.size)
+        .bytes()
+      == replies.bytes
+  }
 }
 
 // Runs a scene in which ann and bo have an assignment, and ann has its first item open.
