@@ -293,7 +293,14 @@ test "a teacher sees each type's first rating, and its window in seconds" {
   })
 }
 
-type Upset = reset | shutdown | kill | power_failure | date_forward | start_on_earlier_date
+type Upset =
+  | reset
+  | removal
+  | shutdown
+  | kill
+  | power_failure
+  | date_forward
+  | start_on_earlier_date
 
 test "no upset brings an item back before its window ends, or keeps it away after" {
   with_ann(() => {
@@ -303,6 +310,7 @@ test "no upset brings an item back before its window ends, or keeps it away afte
     upset = each(Upset.all)
     match upset {
       :reset => expect send("teacher", "RESET ann") == "OK"
+      :removal => for verb in ["REMOVE", "ENROLL"] { expect send("teacher", "{verb} ann") == "OK" }
       :shutdown => send_sigterm()
       :kill => kill()
       :power_failure => power_loss()
@@ -313,7 +321,7 @@ test "no upset brings an item back before its window ends, or keeps it away afte
       }
     }
 
-    if upset is not :reset | :date_forward { start([]) }
+    if upset is not :reset | :removal | :date_forward { start([]) }
     reconnect()
     wait(9m, jumps: 2)
     for _ in 0..20 { expect send("tablet", "NEXT ann").contains("add_2_digit") }
@@ -982,5 +990,89 @@ test "an answer that races the replacing of its assignment never counts toward t
 
     expect send("teacher", "ASSIGNMENTS ann") == "OK 1\nann tables_to_12 5 0 0"
     expect total_of_ratings() == total
+  })
+}
+
+test "a removed pupil's windows outlast a restart, and their old item can't be answered" {
+  with_ann(() => {
+    served = small_items("ann")
+    expect send("teacher", "REMOVE ann") == "OK"
+    if each(true, false) { send_sigterm() } else { power_loss() }
+    start([])
+    reconnect()
+    expect send("teacher", "PUPILS") == "OK 0"
+
+    expect send("teacher", "ENROLL ann") == "OK"
+    expect send("tablet", "ANSWER ann 400 0") == "ERR stale"
+    wait(9m, jumps: 2)
+    for number in 401..=420 { expect next_item("ann", number).kind == "add_2_digit" }
+    expect send("tablet", "ANSWER ann 1 0") == "ERR stale"
+
+    wait(1m, jumps: 2)
+    expect Set.of(small_items("ann")) == Set.of(served)
+  })
+}
+
+test "whatever fails, a removal is all or nothing, and a confirmed one is kept" {
+  with_assigned_item(item => {
+    answer_assigned("ann", item, is_right: false)
+    answer_wrongly("ann")
+    requests = ["PUPILS", "ASSIGNMENTS", "RATINGS ann", "WEAKEST ann", "TYPES"]
+    before = requests.map(request => send("teacher", request))
+    reply = simulate(() => send("teacher", "REMOVE ann"))
+
+    reconnect()
+    after = requests.map(request => send("teacher", request))
+    removed: List<Text> = [
+      "OK 1\nbo 2000",
+      "OK 1\nbo tables_to_12 1 0 0",
+      "ERR missing",
+      "ERR missing",
+      before[4],
+    ]
+    expect after == removed or (after == before and reply != "OK")
+
+    expect send("teacher", "ENROLL ann") == if after == removed { "OK" } else { "ERR exists" }
+    _ = next_item("ann", 3)
+  })
+}
+
+test "when two teachers remove a pupil while a third assigns to them, each is all or nothing" {
+  with_ann(() => {
+    expect send("teacher", "ENROLL bo") == "OK"
+    for name in ["second", "third"] { sign_in_teacher(name) }
+    requests = [
+      ("teacher", "REMOVE ann"),
+      ("second", "REMOVE ann"),
+      ("third", "ASSIGN bo,ann add_to_10 1"),
+    ]
+    replies =
+      simulate(only: [], () => tasks.map(requests, ((name, request)) => send(name, request)))
+
+    expect replies[..2].sorted() == ["ERR missing", "OK"]
+    expect replies[2] is "OK" | "ERR missing"
+    expect send("teacher", "ASSIGNMENTS")
+      == if replies[2] == "OK" { "OK 1\nbo add_to_10 1 0 0" } else { "OK 0" }
+  })
+}
+
+test "an answer that races its pupil's removal and return is never taken for a new item's" {
+  with_ann(() => {
+    total = total_of_ratings()
+    item = next_item("ann", 1)
+    (reply, _) = simulate(
+      only: [],
+      () => tasks.all(
+        () => send("tablet", "ANSWER ann 1 {item.answer}"),
+        () => {
+          for verb in ["REMOVE", "ENROLL"] { expect send("teacher", "{verb} ann") == "OK" }
+          expect send("teacher", "NEXT ann").starts_with("OK 2 ")
+        },
+      ),
+    )
+
+    expect send("teacher", "RATINGS ann") == "OK 1\noverall 2000 0 0"
+    change = if reply is "ERR missing" | "ERR stale" { 0 } else { first_points[item.kind] }
+    expect total_of_ratings() == total - change
   })
 }
