@@ -425,3 +425,28 @@ test "a school that was saved before assignments opens with none, and its open i
   expect server.send("ANSWER ann 2 -1") == "OK wrong 6 -66 1873"
   expect server.send("ASSIGNMENTS") == "OK 1\nann subtract_to_20 1 0 0"
 }
+
+// The last build without removals saved this. ann and bo had an assignment, and ann had 4 x 5 open.
+const school_before_removals = [
+  "83820ef91addfb6443616e6e88165b997dc9b9aecbe4ced9e256e813f00182065553c9000081e061",
+  "60816c996283065538d23afe05c0d1db041e00237a3a17650683503b5f9d90aec00cf61483065538",
+  "d23afe05c0d1db0419d00781e06162c00cf682997d45e482065553c9000005c05d4e42626f88165b",
+  "997dc9b9aecbe4ced9e256e813f00082065553c9000081e06160816c9960e019d00781e06162c00c",
+  "f682997d45e482065553c9000005c0623184c41746b25bd1cade1e008098281765061e0080982817",
+  "6506001e0080982817650681dee860",
+].join("")
+
+test "a school that was saved before removals opens, and its pupils can be removed" {
+  saved = codec.from_hex(school_before_removals) else panic("not hex")
+  var server = Server {
+    school: bytes.try_decode<School>(saved) else panic("unreadable"),
+    reading: Reading { start_date: Moment.from_seconds(1_800_000_060), uptime: 0s },
+    seed: 0,
+  }
+
+  expect server.send("PUPILS") == "OK 2\nann 2000\nbo 2000"
+  for verb in ["REMOVE", "ENROLL"] { expect server.send("{verb} ann") == "OK" }
+  expect server.send("ASSIGNMENTS") == "OK 1\nbo tables_to_5 5 0 0"
+  expect server.send("ANSWER ann 1 20") == "ERR stale"
+  expect server.send("NEXT ann").starts_with("OK 2 ")
+}
