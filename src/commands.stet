@@ -38,6 +38,11 @@ pub fn run(edit school: School, command: Command) -> Text fails Refusal {
   }
 
   claim command is :enroll(_) | :remove(_) or school.keeps_roll(old school)
+  claim every name: Name {
+    not school.pupils.has(name) or (old school).pupils.has(name) or command == :enroll(name)
+  }
+
+  claim if command is :remove(name) { not school.pupils.has(name) }
   claim if command is :stop(_) { identical(school.pupils, (old school).pupils) }
   claim command is :answer(_, _, _) or identical(school.kinds, (old school).kinds)
   claim command is :answer(_, _, _) | :reset(_) | :remove(_)

@@ -1,6 +1,8 @@
-// Proves that a tablet's replies don't give away what's only for teachers. Nothing calls this.
+// Proves that a tablet's replies don't give away what's only for teachers, and that no report shows
+// a removed pupil. Nothing calls this.
 import ./commands { Command }
 import ./pupil { Pupil }
+import ./queries { Query }
 import ./refusal { Refusal }
 import ./school { Name, School }
 
@@ -33,4 +35,12 @@ type Reply = answered(Text) | refused(Refusal)
 
 fn reply(edit school: School, command: Command) -> Reply {
   :answered(commands.run(edit school, command) catch refusal { return :refused(refusal) })
+}
+
+// Two schools with the same roll and types give the same reports, whoever was removed from either.
+pub fn keeps_leavers_from_reports(one: School, other: School, query: Query) -> Bool {
+  proved require identical(one.pupils, other.pupils) and identical(one.kinds, other.kinds)
+  claim result
+
+  queries.run(one, query) == queries.run(other, query)
 }
