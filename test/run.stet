@@ -1,6 +1,6 @@
 // Runs the built server with as many pupils and assignments as it holds, and 300 tablets at work at
-// once. It then kills the server, and checks that it comes back as it was. Tests of behavior and
-// failures go in src/.
+// once. It then kills the server, and checks that it comes back as it was, and again after removing
+// every pupil. Tests of behavior and failures go in src/.
 import conns { Conns }
 import exec
 import file_details
@@ -52,6 +52,13 @@ fn ask(port: net.Port, requests: Str, line_count: Int) -> List<Text> {
 
   text = received.utf8_lossy()
   text.lines()[1..].map(line => "{line}")
+}
+
+fn ask_for_every_pupil(port: net.Port, verb: Str) {
+  _ = tasks.map_index(100, batch => {
+    requests = List.filled_by(100, index => "{verb} {pupil_name(100 * batch + index)}\n").join("")
+    check_that(ask(port, requests, 100).all(reply => reply == "OK"), "every {verb} succeeds")
+  })
 }
 
 fn all_ratings(port: net.Port) -> List<Text> { ask(port, "PUPILS\nTYPES\n", pupil_count + 18) }
@@ -142,11 +149,7 @@ fn main() {
   port = settings.port("PORT") else panic("PORT isn't set")
   server = start_server(port)
 
-  _ = tasks.map_index(100, batch => {
-    requests = List.filled_by(100, index => "ENROLL {pupil_name(100 * batch + index)}\n").join("")
-    check_that(ask(port, requests, 100).all(reply => reply == "OK"), "pupils are enrolled")
-  })
-
+  ask_for_every_pupil(port, "ENROLL")
   check_that(ask(port, "ENROLL one-more\n", 1) == ["ERR full"], "the school is full")
 
   before = all_ratings(port)
@@ -164,7 +167,20 @@ fn main() {
   restarted = start_server(port)
   check_that(all_ratings(port) == after, "ratings survive a kill")
   check_assignments(port, kinds)
-  check_that(exec.stop(restarted, :term, 30s) is :exited(0), "the server stops cleanly")
+
+  types = ask(port, "TYPES\n", 17)
+  ask_for_every_pupil(port, "REMOVE")
+  _ = exec.stop(restarted, :kill, 10s)
+  emptied = start_server(port)
+  check_that(ask(port, "PUPILS\nASSIGNMENTS\n", 2) == ["OK 0", "OK 0"], "removals survive a kill")
+  check_that(ask(port, "TYPES\n", 17) == types, "the types keep their ratings")
+
+  ask_for_every_pupil(port, "ENROLL")
+  check_that(
+    ask(port, "NEXT {pupil_name(0)}\n", 1)[0].starts_with("OK {2 * items_each + 1} "),
+    "item numbers carry on",
+  )
+  check_that(exec.stop(emptied, :term, 30s) is :exited(0), "the server stops cleanly")
 
   saved = io.list_names("data")
   check_that(
