@@ -56,8 +56,8 @@
   cooldown windows and item numbers, and gives no points back to the types.
 - A removal clears the same things, and frees the pupil's place at once. Every request but `ENROLL`
   then treats the name as one that was never enrolled.
-- `ENROLL` accepts a removed name at once, if there's room. The pupil is then as after a reset: their
-  windows have run on meanwhile and still count toward the quota, and their item numbers carry on.
+- `ENROLL` accepts a removed name at once, if there's room. The pupil is then as after a reset.
+  Their windows have run on and still count toward the quota, and their item numbers carry on.
 - A removed pupil's name and last item number are kept for good, unless they never had an item.
   Their windows are dropped at the first removal, of anyone, once the last of them has ended.
 - An assignment is for 1 to 100 answers in one type, and is finished once that many are marked,

@@ -200,6 +200,8 @@ pub fn School.serve(edit self, name: Name, reading: Reading, seed: Int) -> Serve
       and @pupils[name].served_count == result.number
   }
 
+  claim if succeeds { result.number == (old self).last_number_of(name) + 1 }
+
   claim @keeps_others(old self, name)
   claim @pupils.has(name) == (old @pupils).has(name)
 
