@@ -69,3 +69,56 @@ I saw each of these. The documents name all but the first.
 - **A wrong date can repeat items, or hold them back** (simulated). With the date set forward 16
   hours and then a power failure, 180 items came back at once. After one lesson dated a year ahead,
   a stop of 72 hours didn't count, and the pupil soon got `ERR wait`.
+
+## 2027-01-07, at 761c7d8
+The code hasn't changed since the review above, so its bugs are still open. That review checked that
+replies follow NOTES.md's rules. I looked at where those rules take a class, and a school over
+years. Runs that are marked *simulated* used the real `main` in the simulator, with a day between
+lessons. In a lesson, each pupil sends `NEXT`, then each answers, and so on.
+
+I found nothing wrong in these, on the built server: opening data that three earlier builds had
+saved, with open items and windows; kills and SIGTERM during a start; SIGTERM amid pipelined
+requests; refused writes; a data folder that's deleted in use, nested or shared with other files; a
+port in use; odd tokens; half-closed, slow and flooding clients; and 30 teachers fetching the 9 MB
+listing at once.
+
+### Bugs, worst first
+1. **A class of beginners can be stuck on `add_to_10`, however many they get right.**
+   - Input: enroll 30 pupils in a new school. Give a lesson of 40 items each, in which they get
+     `add_to_10` right and every other type wrong. From then on, they get every item right.
+   - Right: they move on to harder types. SPEC.md says that each item "suits the pupil's current
+     level", and README.md that "pupils find their level". Without that first lesson, the same
+     class reached `long_multiplication` within 45 items.
+   - Seen: the first lesson leaves `add_to_10` at about 1010, the pupils at about 1870, and every
+     other type at about 2490 or more. In four more lessons, 5 minutes apart, all 5,400 items were
+     `add_to_10`, and every answer's change was 0. That happened in three runs of three, and
+     likewise for a class that knew two types. Simulated, 50 lessons moved no rating. `RESET` did
+     free a pupil.
+   - It needs a class that seldom slips or guesses right (simulated, 50 lessons). With 1 or 2% of
+     slips throughout, two runs of six stayed stuck, and with 5% none did. With the first lesson
+     above and 2% afterwards, both runs did. A class of 20 was stuck, and one of 10 wasn't.
+2. **As pupils pass through the school, beginners are given work far beyond them.**
+   - Input (simulated): six year groups of 10, with 30 lessons of 20 items a year. A pupil knows the
+     first 1 + 2.6 × (years at school) types of `TYPES`, give or take 1.5. They get 95% of those
+     right, and 10% of the rest. Each year, remove the oldest 10 and enroll 10 beginners. In year 8,
+     follow a new pupil who gets only `add_to_10` and `subtract_to_10` right. I ran three seeds.
+   - Right: that pupil soon gets items that they can do, by the same words of SPEC.md. In year 1,
+     their first came within 6 items, and about 70% of their last 300 were ones that they could do.
+   - Seen: they began with `short_multiplication` and `short_division`, and the first item that they
+     could do was their 44th to 55th. In two runs, the seven easiest types were all rated 30 or
+     less by the year's end. The pupil sat at 0, and could do under a third of their last 300
+     items, which were spread from `add_to_10` to `tables_to_5`. With a `RESET` of everyone each
+     year, the share was sound, but the first that they could do was still their 46th to 56th.
+   - NOTES.md says that types' ratings fall as a school improves, but not that this follows. The
+     figures depend on my model of a pupil.
+
+### For the owner to decide
+I saw both on the built server.
+- **One tablet can spoil the types' ratings for the whole school, and no request restores them.**
+  NOTES.md only says that a tablet can harm the pupils that it names. For each of 30 pupils in turn,
+  I answered up to 300 items, with the first four types wrong and the rest right. Those four ended
+  at about 2800, and stayed there when all 30 were reset. A new pupil who knew just those four got
+  none of them in 200 items.
+- **A pupil who skips what they can't do never gets easier items.** NOTES.md lets `NEXT` drop an
+  item at no cost. After 500 skips, the pupil had been offered no `add_to_10`, and `RATINGS` gave
+  `overall 2000 0 0`, so a teacher can't tell them from one who was absent.
