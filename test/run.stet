@@ -7,59 +7,11 @@ import file_details
 import io
 import net
 import settings
-import tasks
+import ./driver { ask, check_that, number, pupil_name, start_server, tablet_token }
 
 const pupil_count = 10_000
 const tablet_count = 300
 const items_each = 20
-const teacher_token = "teacher-0123456789abcdef"
-const tablet_token = "tablet-0123456789abcdef"
-
-fn check_that(holds: Bool, rule: Str) {
-  if not holds { panic("failed: {rule}") }
-}
-
-fn number(word: Str) -> Int { word.to_int() else panic("not a number") }
-
-// Names are as long as they can be, which makes the longest listing.
-fn pupil_name(index: Int) -> Text { "pupil-{index.zero_pad(26)}" }
-
-fn start_server(port: net.Port) -> exec.Child {
-  program = Env.get("PROGRAM") else panic("PROGRAM isn't set")
-  command = exec.any_program("env", [
-    "TEACHER_TOKENS=jones:{teacher_token}",
-    "TABLET_TOKENS=room:{tablet_token}",
-    "{program}",
-    "--listen",
-    "127.0.0.1:{port}",
-  ])
-  :started(server) = exec.start(command, exec.Start { output: :pipe, error: :inherit })
-    else panic("the server didn't start")
-  if Exec.stream(server, :output)?.next() is none { panic("the server didn't start") }
-  server
-}
-
-// Sends a teacher's requests on a new connection, and returns that many lines of replies.
-fn ask(port: net.Port, requests: Str, line_count: Int) -> List<Text> {
-  socket = net.connect("127.0.0.1", port)
-  socket.add("TEACHER {teacher_token}\n{requests}".bytes)
-  var received = List<u8>(), lines_left = line_count + 1
-  while lines_left > 0 {
-    chunk = socket.next() else panic("the server closed the connection")
-    lines_left -= chunk.count(byte => byte == '\n')
-    received.extend(chunk)
-  }
-
-  text = received.utf8_lossy()
-  text.lines()[1..].map(line => "{line}")
-}
-
-fn ask_for_every_pupil(port: net.Port, verb: Str) {
-  _ = tasks.map_index(100, batch => {
-    requests = List.filled_by(100, index => "{verb} {pupil_name(100 * batch + index)}\n").join("")
-    check_that(ask(port, requests, 100).all(reply => reply == "OK"), "every {verb} succeeds")
-  })
-}
 
 fn all_ratings(port: net.Port) -> List<Text> { ask(port, "PUPILS\nTYPES\n", pupil_count + 18) }
 
@@ -116,17 +68,6 @@ fn run_lesson(port: net.Port) {
   check_that(tablets.all(tablet => tablet.seen.size == items_each), "every pupil finishes")
 }
 
-// Assigns each type to every pupil. 61 names are as many as fit in a line with the longest type.
-fn assign_to_all(port: net.Port, kinds: [Text]) {
-  _ = tasks.map_index(100, batch => {
-    names = List.filled_by(100, index => pupil_name(100 * batch + index))
-    groups = names.chunks(61).map(group => group.join(","))
-    requests = kinds.flat_map(kind => groups.map(group => "ASSIGN {group} {kind} 100\n"))
-    replies = ask(port, requests.join(""), requests.size)
-    check_that(replies.all(reply => reply == "OK"), "practice is assigned")
-  })
-}
-
 // The pupils with tablets have got all of a lesson's items right, in their oldest assignment.
 fn check_assignments(port: net.Port, kinds: [Text]) {
   var expected: List<Text> = ["OK {pupil_count * kinds.size}"]
@@ -149,7 +90,7 @@ fn main() {
   port = settings.port("PORT") else panic("PORT isn't set")
   server = start_server(port)
 
-  ask_for_every_pupil(port, "ENROLL")
+  driver.ask_for_each(port, pupil_count, "ENROLL")
   check_that(ask(port, "ENROLL one-more\n", 1) == ["ERR full"], "the school is full")
 
   before = all_ratings(port)
@@ -157,8 +98,8 @@ fn main() {
   after = all_ratings(port)
   check_that(after != before and total(after) == total(before), "points are only traded")
 
-  kinds = ask(port, "TYPES\n", 17)[1..].map(line => "{line.cut(' ').0}")
-  assign_to_all(port, kinds)
+  kinds = driver.kinds(port)
+  driver.assign_to_each(port, pupil_count, kinds)
   run_lesson(port)
   check_that(all_ratings(port) == after, "assigned practice trades no points")
   check_assignments(port, kinds)
@@ -169,13 +110,13 @@ fn main() {
   check_assignments(port, kinds)
 
   types = ask(port, "TYPES\n", 17)
-  ask_for_every_pupil(port, "REMOVE")
+  driver.ask_for_each(port, pupil_count, "REMOVE")
   _ = exec.stop(restarted, :kill, 10s)
   emptied = start_server(port)
   check_that(ask(port, "PUPILS\nASSIGNMENTS\n", 2) == ["OK 0", "OK 0"], "removals survive a kill")
   check_that(ask(port, "TYPES\n", 17) == types, "the types keep their ratings")
 
-  ask_for_every_pupil(port, "ENROLL")
+  driver.ask_for_each(port, pupil_count, "ENROLL")
   check_that(
     ask(port, "NEXT {pupil_name(0)}\n", 1)[0].starts_with("OK {2 * items_each + 1} "),
     "item numbers carry on",
