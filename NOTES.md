@@ -1,11 +1,10 @@
 # Notes
 
 ## Open questions
-- **May a pupil who's removed and enrolled again keep their windows and item numbers?** They're to
-  start afresh "like any new one". But then an item could come back within its window (rule 1), and
-  a late or repeated answer could be marked against a new item with the same number (rule 5). So
-  those two are kept, as after a reset, and a different child who's given the name inherits them.
-  It also means that `REMOVE` doesn't erase a name from the saved data, if it ever had an item.
+- **Should removed pupils have a limit?** They don't count toward the school's 10,000, yet their
+  names and windows are kept, so no amount of memory covers every use of `REMOVE`. No limit is set.
+  The memory that README.md gives holds the windows of 10,000 of them beside a full school, and
+  rule 12 is taken to stop there.
 
 ## Rules that must always hold
 1. No pupil is served the same item again within its type's cooldown window, even if they're removed
@@ -24,6 +23,8 @@
 10. Removing a pupil changes no other pupil and no type's rating.
 11. Once a removal is confirmed, that pupil is in no report until they're enrolled again, even after
     a restart.
+12. With the memory that README.md gives, a school within the limits keeps serving, and is saved at
+    shutdown.
 
 ## Other rules
 - A pupil has one overall rating, which chooses their ordinary items and trades points with the
@@ -43,7 +44,7 @@
   item at no cost, and never sends it again within its window. After `ERR wait` it's still open.
 - A change of the machine's date while the server runs ends no window, and nor does time for which
   the machine sleeps. A stop counts for as long as the date moved between the shutdown and the next
-  start. After a crash, it's timed from the last `NEXT`.
+  start. After a crash, or a shutdown while changes are refused, it's timed from the last `NEXT`.
 - That date is believed. So setting it forward during a stop, or between the last item and a crash,
   ends windows early.
 - Stops don't count while the date is behind the server's own clock. So after one lesson on a date
@@ -57,7 +58,8 @@
 - A removal clears the same things, and frees the pupil's place at once. Every request but `ENROLL`
   then treats the name as one that was never enrolled.
 - `ENROLL` accepts a removed name at once, if there's room. The pupil is then as after a reset.
-  Their windows have run on and still count toward the quota, and their item numbers carry on.
+  Their windows have run on and still count toward the quota, and their item numbers carry on, even
+  if the name has gone to a different child.
 - A removed pupil's name and last item number are kept for good, unless they never had an item.
   Their windows are dropped at the first removal, of anyone, once the last of them has ended.
 - An assignment is for 1 to 100 answers in one type, and is finished once that many are marked,

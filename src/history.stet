@@ -32,6 +32,18 @@ pub History is Bytes
 
 pub fn History.new() -> History { History {} }
 
+// Use this in place of a copy that's to be kept. A Map that's copied or read back has no spare
+// room, so its next item would double it, and a school could outgrow its memory just by restarting.
+// This one has the room that it would have got by growing.
+pub fn History.regrown(self) -> History {
+  claim result.cooling_until == @cooling_until
+
+  var history = History {}
+  for question, until in @cooling_until { history.cooling_until[question] = until }
+
+  history
+}
+
 pub spec fn History.is_cooling(self, question: Question, now: Moment) -> Bool {
   @cooling_until.get(question) is some(until) and now < until
 }

@@ -27,10 +27,14 @@ pub fn Leavers.add(edit self, name: Name, pupil: Pupil) {
   last_window_end = pupil.history.cooling_until.values().max()
   if last_window_end is none and pupil.served_count == 0 { return }
   @by_name[name] = Leaver {
-    history: pupil.history,
+    history: pupil.history.regrown(),
     served_count: pupil.served_count,
     last_window_end: last_window_end else Moment.epoch(),
   }
+}
+
+pub fn Leavers.restore(edit self, name: Name, leaver: Leaver) {
+  @by_name[name] = Leaver { ..leaver, history: leaver.history.regrown() }
 }
 
 // Leavers don't count toward the school's size, so their histories would otherwise fill its memory.

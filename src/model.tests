@@ -1,6 +1,5 @@
 // A plain school, written from README.md and NOTES.md, says what each reply has to be. It sees only
 // the lines that a client does, so it also covers the parsing and wording around the proved rules.
-import bytes
 import codec
 import ./commands
 import ./protocol
@@ -8,6 +7,7 @@ import ./queries
 import ./school { School }
 import ./school_clock { Reading }
 import ./test_pupil
+import ./test_snapshot
 
 // The real rules, without the network or the disk.
 type Server { school: School = School.new(), reading: Reading, seed: Int }
@@ -26,7 +26,7 @@ fn Server.send(edit self, line: Str) -> Text {
 
 // Starts again from a snapshot, after a stop of this length.
 fn Server.restart(edit self, stop: Duration) {
-  @school = bytes.try_decode<School>(bytes.encode(@school)) else panic("unreadable")
+  @school = test_snapshot.saved_and_opened(@school)
   @reading = Reading { start_date: @reading.start_date + @reading.uptime + stop, uptime: 0s }
 }
 
@@ -414,7 +414,7 @@ const school_before_assignments = [
 test "a school that was saved before assignments opens with none, and its open item is ordinary" {
   saved = codec.from_hex(school_before_assignments) else panic("not hex")
   var server = Server {
-    school: bytes.try_decode<School>(saved) else panic("unreadable"),
+    school: test_snapshot.opened_whole(saved),
     reading: Reading { start_date: Moment.from_seconds(1_800_000_060), uptime: 0s },
     seed: 0,
   }
@@ -439,7 +439,7 @@ const school_before_removals = [
 test "a school that was saved before removals opens, and its pupils can be removed" {
   saved = codec.from_hex(school_before_removals) else panic("not hex")
   var server = Server {
-    school: bytes.try_decode<School>(saved) else panic("unreadable"),
+    school: test_snapshot.opened_whole(saved),
     reading: Reading { start_date: Moment.from_seconds(1_800_000_060), uptime: 0s },
     seed: 0,
   }

@@ -48,6 +48,8 @@ pub fn Pupil.afresh(take history: History, served_count: Size) -> Pupil {
   Pupil { history, served_count }
 }
 
+pub fn Pupil.regrown(self) -> Pupil { Pupil { ..self, history: @history.regrown() } }
+
 // The pupil has the first rating, no answers, no assignments and no open item.
 pub spec fn Pupil.is_fresh(self) -> Bool {
   @rating == 2000

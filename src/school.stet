@@ -2,10 +2,11 @@
 must only panic explicitly
 
 import bytes { Bytes }
+import server/state_machine
 import ./assignments { Count }
 import ./history { History }
 import ./items { Kind }
-import ./leavers { Leavers }
+import ./leavers { Leaver, Leavers }
 import ./pupil { Mark, Pupil, Served }
 import ./ratings { KindRatings }
 import ./refusal { Refusal }
@@ -25,20 +26,74 @@ pub type School {
   pub readonly clock: SchoolClock = SchoolClock.new(),
   pub readonly leavers: Leavers = Leavers.new(),
 }
-  // These also bind any method that's added later.
-  claim every method { @keeps_windows(old self) and @reopens_no_item(old self) }
-  claim every method except [serve, stop] { @clock == old @clock }
-  claim every method except [answer] { identical(@kinds, old @kinds) }
-  claim every method except [enroll, remove] { @keeps_roll(old self) }
-  claim every method except [answer, reset, remove] { @keeps_pupils_ratings(old self) }
-  claim every method except [answer, reset, remove, assign, unassign] {
+  // These also bind any method that's added later. The two that restore only run at a start.
+  claim every method except [restore, restore_whole] {
+    @keeps_windows(old self) and @reopens_no_item(old self)
+  }
+  claim every method except [serve, stop, restore, restore_whole] { @clock == old @clock }
+  claim every method except [answer, restore, restore_whole] { identical(@kinds, old @kinds) }
+  claim every method except [enroll, remove, restore, restore_whole] { @keeps_roll(old self) }
+  claim every method except [answer, reset, remove, restore, restore_whole] {
+    @keeps_pupils_ratings(old self)
+  }
+  claim every method except [answer, reset, remove, assign, unassign, restore, restore_whole] {
     @keeps_assignments(old self)
   }
-  claim every method except [serve, answer, reset, remove, unassign] { @keeps_open_items(old self) }
-  claim every method except [answer] { @credits_no_work(old self) }
-  claim every method except [reset, remove, unassign] { @loses_no_work(old self) }
+  claim every method except [serve, answer, reset, remove, unassign, restore, restore_whole] {
+    @keeps_open_items(old self)
+  }
+  claim every method except [answer, restore, restore_whole] { @credits_no_work(old self) }
+  claim every method except [reset, remove, unassign, restore, restore_whole] {
+    @loses_no_work(old self)
+  }
 
-pub School is Bytes
+// A snapshot is written a row at a time, since a full school has no room for a copy of itself.
+pub type Row =
+  | common(kinds: KindRatings, clock: SchoolClock)
+  | pupil(name: Name, pupil: Pupil)
+  | leaver(name: Name, leaver: Leaver)
+
+pub Row is Bytes
+
+pub School is state_machine.InRows {
+  Row = Row
+
+  fn each_row(self, save: fn(take Row)) {
+    save(:common(@kinds, @clock))
+    for name, pupil in @pupils { save(:pupil(name, pupil)) }
+    for name, leaver in @leavers.by_name { save(:leaver(name, leaver)) }
+  }
+
+  fn restore(edit self, row: Row) {
+    match row {
+      :common(kinds, clock) => {
+        @kinds = kinds
+        @clock = clock
+      }
+      :pupil(name, pupil) => @pupils[name] = pupil.regrown()
+      :leaver(name, leaver) => @leavers.restore(name, leaver)
+    }
+  }
+
+  fn restore_whole(edit self, saved: [u8]) -> Bool {
+    whole = bytes.try_decode<WholeSchool>(saved) else return false
+    @restore(:common(whole.kinds, whole.clock))
+    for name, pupil in take whole.pupils { @restore(:pupil(name, pupil)) }
+    for name, leaver in whole.leavers.by_name { @restore(:leaver(name, leaver)) }
+
+    true
+  }
+}
+
+// The snapshot that earlier builds wrote.
+data WholeSchool {
+  pupils: Map<Name, Pupil> = Map(),
+  kinds: KindRatings = KindRatings.new(),
+  clock: SchoolClock = SchoolClock.new(),
+  leavers: Leavers = Leavers.new(),
+}
+
+WholeSchool is Bytes
 
 // The windows that go with a name, whether or not it's enrolled.
 pub spec fn School.history_of(self, name: Name) -> History {

@@ -1,4 +1,4 @@
-import bytes
+import ./test_snapshot
 
 const morning = Moment.from_seconds(1_800_000_000)
 
@@ -90,7 +90,11 @@ test "whatever pupils and teachers do, no item comes back early" (steps: List<St
         school.enroll(name)
       }
       :pass_time(seconds) => uptime += 1s * seconds
-      :restart => school = bytes.try_decode<School>(bytes.encode(school)) else panic("unreadable")
+      :restart => {
+        opened = test_snapshot.saved_and_opened(school)
+        expect opened == school
+        school = opened
+      }
     }
   }
 }

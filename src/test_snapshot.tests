@@ -1,0 +1,19 @@
+// Takes a school through a snapshot, as the engine does.
+import bytes
+import ./school { Row, School }
+
+pub fn saved_and_opened(school: School) -> School {
+  var opened = School.new()
+  school.each_row(row => {
+    opened.restore(bytes.try_decode<Row>(bytes.encode(row)) else panic("unreadable"))
+  })
+
+  opened
+}
+
+// Opens what an earlier build saved whole.
+pub fn opened_whole(saved: [u8]) -> School {
+  var opened = School.new()
+  expect opened.restore_whole(saved)
+  opened
+}
