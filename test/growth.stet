@@ -1,7 +1,8 @@
 // Grows schools of several shapes under small limits on the built server's memory. Whatever a
 // school has grown to, it's saved at shutdown and opens under the same limit, as it does after a
-// kill.
+// kill. And every report gets a reply.
 import exec
+import tasks
 import ./driver { Limited, ask, check_that, pupil_name }
 
 type Upset = kill | shutdown | reset | removal
@@ -27,6 +28,27 @@ fn reports(school: Limited, pupil_count: Int) -> List<Text> {
   lines
 }
 
+// Many teachers ask for each report at once. Each gets all of it, or else just `ERR down`.
+fn check_that_reports_get_replies(school: Limited, pupil_count: Int) {
+  sizes: List<(Text, Int)> = [
+    ("ASSIGNMENTS", 16 * pupil_count),
+    ("PUPILS", pupil_count),
+    ("TYPES", 16),
+    ("ASSIGNMENTS {pupil_name(0)}", 16),
+    ("RATINGS {pupil_name(0)}", 1),
+    ("WEAKEST {pupil_name(0)}", 0),
+  ]
+  for (request, size) in sizes {
+    _ = tasks.map_index(30, _ => {
+      reply = ask(school.port, "{request}\n", size + 1)
+      check_that(
+        reply == ["ERR down"] or (reply[0] == "OK {size}" and reply.size == size + 1),
+        "{request} gets a reply at {school.memory}",
+      )
+    })
+  }
+}
+
 // The pupils take turns at this many items each, until the memory is full.
 fn check_full_school(memory: Str, pupil_count: Int, items: Int) {
   driver.with_limited_school(memory, school => {
@@ -34,6 +56,7 @@ fn check_full_school(memory: Str, pupil_count: Int, items: Int) {
     driver.enroll_with_work(school.port, pupil_count)
     before = reports(school, pupil_count)
     while driver.serve_to_each(school.port, pupil_count, items) {}
+    check_that_reports_get_replies(school, pupil_count)
 
     for upset in [Upset.kill, :shutdown, :shutdown] {
       server = undergo(school, server, pupil_count, upset)
