@@ -44,7 +44,7 @@
   item at no cost, and never sends it again within its window. After `ERR wait` it's still open.
 - A change of the machine's date while the server runs ends no window, and nor does time for which
   the machine sleeps. A stop counts for as long as the date moved between the shutdown and the next
-  start. After a crash, or a shutdown while changes are refused, it's timed from the last `NEXT`.
+  start. After a crash, it's timed from the last `NEXT`.
 - That date is believed. So setting it forward during a stop, or between the last item and a crash,
   ends windows early.
 - Stops don't count while the date is behind the server's own clock. So after one lesson on a date
@@ -80,8 +80,10 @@
   and lower their rating, do their assignments, or use up their 1,000 items.
 - No connections are kept for teachers, so tablets that fill the server shut them out. With a hard
   limit of 1,024 open files, it holds 448 connections.
-- The machine needs the memory that README.md gives. When it's short, every change gets `ERR down`
-  and reports still work. That doesn't mend by itself.
+- The machine needs the memory that README.md gives. Once the school takes 70% of it, every change
+  gets `ERR down`, and that doesn't mend by itself. Reports still work, but `PUPILS` and the whole
+  school's `ASSIGNMENTS` get `ERR down` if there's no room for the listing, beside any others that
+  are still being sent.
 - Once a teacher has signed in, any line of theirs may have 2,048 bytes. A sign-in line or a
   tablet's may have 256. Neither counts the LF or CR LF at its end.
 - A connection is closed after 10 seconds of silence before it signs in, or an hour after. It's

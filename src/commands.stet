@@ -29,6 +29,9 @@ pub spec fn Command.is_for(self, pupil: Name) -> Bool {
   }
 }
 
+// These are refused while there's still some memory left, which keeps room for reports.
+pub fn may_grow(command: Command) -> Bool { command is not :stop(_) }
+
 // Returns the reply.
 pub fn run(edit school: School, command: Command) -> Text fails Refusal {
   // Every change comes through here, so no command can get around School's rules.

@@ -44,7 +44,7 @@ fn serve(address: net.Address, tokens: access.Tokens) {
 
 // If this can't be saved, the next start times the stop from the last item, as after a crash.
 fn record_stop(stopwatch: Stopwatch) {
-  claim before state_machine.execute<School, Command, queries.Query, Text>(_, command) {
+  claim before state_machine.execute<School, Command, queries.Lookup, Text>(_, command) {
     command is :stop(_)
   }
 
@@ -66,8 +66,9 @@ fn main() {
       Engine,
       folder,
       School.new,
+      config: state_machine.Config<Command> { may_grow: commands.may_grow },
       execute: commands.run,
-      look_up: queries.run,
+      look_up: queries.run_if_room,
       serve: () => serve(options.listen, tokens),
     )
   }

@@ -16,6 +16,38 @@ pub type Query =
   | assignments(name: Name)
   | all_assignments
 
+// A query, and the bytes of memory that have been set aside for its reply.
+pub data Lookup { query: Query, room: Size }
+
+pub type Outcome =
+  | reply(Text)  // It has its last line's end, so that it can be sent without being copied again.
+  | needs_room(Size)
+
+// Running out of memory here would end the server, so a reply is only built if there's room for it.
+pub fn run_if_room(school: School, lookup: Lookup) -> Outcome {
+  needed = room_needed(school, lookup.query)
+  if needed > lookup.room { return :needs_room(needed) }
+
+  var reply = run(school, lookup.query)
+  reply.add("\n")
+  :reply(reply)
+}
+
+// A listing of the whole school needs room for a short text for each pupil, to sort them, and for
+// both the reply and the connection's copy of it. The other reports have 18 lines at most.
+fn room_needed(school: School, query: Query) -> Size {
+  match query {
+    :pupils => 256 * school.pupils.size
+    :all_assignments => 128 * school.pupils.size + 2 * max_assignments_size(school)
+    :kinds | :ratings(_) | :weakest(_) | :assignments(_) => 0
+  }
+}
+
+// The bytes in the listing of all assignments. Each line has at most 32 besides a pupil's name.
+fn max_assignments_size(school: School) -> Size {
+  32 + school.pupils.map((name, pupil) => (name.size + 32) * pupil.assignments.by_kind.size).sum()
+}
+
 pub fn run(school: School, query: Query) -> Text {
   match query {
     :pupils => listing(school.pupils.map((name, pupil) => "{name} {pupil.rating}").sorted())
@@ -33,10 +65,20 @@ pub fn run(school: School, query: Query) -> Text {
       pupil = school.pupils.get(name) else return Refusal.missing.reply()
       listing(assignment_lines(name, pupil))
     }
-    :all_assignments => listing(school.pupils.keys().sorted().flat_map(name => {
-      assignment_lines(name, school.pupils.get(name) else panic("the name is one of the keys"))
-    }))
+    :all_assignments => all_assignments(school)
   }
+}
+
+// This can be megabytes long, so it's written straight into a text that has room for it.
+fn all_assignments(school: School) -> Text {
+  var reply = "OK {school.pupils.map((_, pupil) => pupil.assignments.by_kind.size).sum()}"
+  reply.reserve(max_assignments_size(school))
+  for name in school.pupils.keys().sorted() {
+    pupil = school.pupils.get(name) else panic("the name is one of the keys")
+    for line in assignment_lines(name, pupil) { reply.add("\n{line}") }
+  }
+
+  reply
 }
 
 fn kind_line(school: School, kind: Kind) -> Text {

@@ -1,17 +1,18 @@
 // Handles one connection. A reply is sent only once all that it reports is on disk.
 import error
 import net
+import runtime
 import server/listener
 import server/state_machine
 import ./access { Role }
 import ./commands { Command }
 import ./protocol
-import ./queries { Query }
+import ./queries { Lookup, Outcome, Query }
 import ./refusal { Refusal }
 import ./school { School }
 import ./school_clock { Stopwatch }
 
-pub shared port Engine = state_machine.Machine<School, Command, Query, Text, Refusal, Text>
+pub shared port Engine = state_machine.Machine<School, Command, Lookup, Text, Refusal, Outcome>
 
 const max_line_size = 256
 const max_teacher_line_size = 2048  // An ASSIGN may name a whole class.
@@ -22,6 +23,11 @@ pub const options: listener.Options = listener.Options {
   request_read_timeout: 30s,
   shutdown_timeout: 4s,
 }
+
+// The memory that was set aside for a report stays so until the report has been sent.
+type Reply { text: Text, _held: runtime.Reservation? = none }
+
+fn Reply.line(text: Str) -> Reply { Reply { text: "{text}\n" } }
 
 pub fn handle_connection(
   edit connection: listener.Connection,
@@ -44,7 +50,7 @@ pub fn handle_connection(
       match e {
         // The client may be speaking another protocol, so its later lines mustn't be run.
         Refusal(:unknown) => return connection.send("{Refusal.unknown.reply()}\n")
-        Refusal(reason) => reason.reply()
+        Refusal(reason) => Reply.line(reason.reply())
         error.Error(failure) => {
           Log.line("can't complete a request: {failure}")
           return connection.send("ERR down\n")
@@ -52,7 +58,7 @@ pub fn handle_connection(
       }
     }
 
-    connection.send("{reply}\n")
+    connection.send(reply.text)
   }
 }
 
@@ -61,9 +67,9 @@ fn read_request(edit connection: listener.Connection, max_size: Int) -> List<u8>
   connection.read_line(max_size)
 }
 
-fn respond(role: Role, line: [u8], stopwatch: Stopwatch) -> Text {
+fn respond(role: Role, line: [u8], stopwatch: Stopwatch) -> Reply {
   // A tablet can only ask for items and answer them.
-  claim before state_machine.execute<School, Command, Query, Text>(_, command) {
+  claim before state_machine.execute<School, Command, Lookup, Text>(_, command) {
     role is :teacher or command is :next(_, _, _) | :answer(_, _, _)
   }
 
@@ -72,8 +78,23 @@ fn respond(role: Role, line: [u8], stopwatch: Stopwatch) -> Text {
   request = protocol.parse(line, stopwatch.reading(), Random.below(Int.max_value()))
   if not role.may_send(request) { fail Refusal.denied }
   match request {
-    :command(command) => state_machine.execute(Engine, command)
-    :query(query) => state_machine.look_up(Engine, query)
+    :command(command) => Reply.line(state_machine.execute(Engine, command))
+    :query(query) => report(query)
+  }
+}
+
+// Only the engine knows how large a report is, and only a connection can set memory aside for it.
+fn report(query: Query) -> Reply {
+  var room: Size = 0, held: runtime.Reservation? = none
+  loop {
+    match take state_machine.look_up(Engine, Lookup { query, room }) {
+      :reply(text) => return Reply { text, _held: held }
+      :needs_room(bytes) => {
+        room = bytes
+        held = none
+        held = runtime.reserve(room) else fail error.other("there's no memory for a report")
+      }
+    }
   }
 }
 

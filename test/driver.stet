@@ -51,12 +51,17 @@ pub fn Limited.stop(self, server: exec.Child) {
   ending = exec.stop(server, :term, 60s)
   log = io.read_text("{@folder}/log")
   check_that(ending is :exited(0), "the server stops cleanly at {@memory}\n{log}")
+  check_that(not log.contains("can't record"), "the stop is recorded at {@memory}\n{log}")
   check_that(not log.contains("couldn't save"), "a last snapshot is saved at {@memory}\n{log}")
 }
 
 pub fn with_limited_school(memory: Str, scene: fn(Limited) fails error.Error | io.Error) {
   port = settings.port("PORT") else panic("PORT isn't set")
-  io.with_temp_folder(folder => scene(Limited { port, folder, memory }))
+  io.with_temp_folder(folder => {
+    scene(Limited { port, folder, memory }) catch e {
+      panic("{e}, at {memory}\n{io.read_text("{folder}/log")}")
+    }
+  })
 }
 
 // Sends a teacher's requests on a new connection, and returns that many lines of replies, or fewer
