@@ -1,34 +1,8 @@
 // A plain school, written from README.md and NOTES.md, says what each reply has to be. It sees only
 // the lines that a client does, so it also covers the parsing and wording around the proved rules.
 import codec
-import ./commands
-import ./protocol
-import ./queries
-import ./school { School }
-import ./school_clock { Reading }
 import ./test_pupil
-import ./test_snapshot
-
-// The real rules, without the network or the disk.
-type Server { school: School = School.new(), reading: Reading, seed: Int }
-
-fn Server.send(edit self, line: Str) -> Text {
-  @seed += 1
-  {
-    match protocol.parse(line.bytes, @reading, @seed) {
-      :command(command) => commands.run(edit @school, command)
-      :query(query) => queries.run(@school, query)
-    }
-  } catch refusal {
-    refusal.reply()
-  }
-}
-
-// Starts again from a snapshot, after a stop of this length.
-fn Server.restart(edit self, stop: Duration) {
-  @school = test_snapshot.saved_and_opened(@school)
-  @reading = Reading { start_date: @reading.start_date + @reading.uptime + stop, uptime: 0s }
-}
+import ./test_server { Server }
 
 // `size` is the number of items, or 1000 if there are at least that many.
 table ItemType         | window: Duration | size: Int {
@@ -284,7 +258,7 @@ fn PlainSchool.take_step(edit self, edit server: Server, step: Step) {
     }
     :pass_time(seconds) => {
       @now += 1s * seconds
-      server.reading.uptime += 1s * seconds
+      server.pass_time(1s * seconds)
     }
     :restart(after_minutes) => {
       @now += 1m * after_minutes
@@ -294,8 +268,7 @@ fn PlainSchool.take_step(edit self, edit server: Server, step: Step) {
 }
 
 fn play(steps: [Step], seed: Int) -> PlainSchool {
-  reading = Reading { start_date: Moment.from_seconds(1_800_000_000), uptime: 0s }
-  var server = Server { reading, seed }, plain = PlainSchool {}
+  var server = Server.new(seed), plain = PlainSchool {}
   for step in [Step.enroll(:bo), :enroll(:ann)] + steps {
     plain.take_step(edit server, step)
     plain.check_reports(edit server)
@@ -413,11 +386,7 @@ const school_before_assignments = [
 
 test "a school that was saved before assignments opens with none, and its open item is ordinary" {
   saved = codec.from_hex(school_before_assignments) else panic("not hex")
-  var server = Server {
-    school: test_snapshot.opened_whole(saved),
-    reading: Reading { start_date: Moment.from_seconds(1_800_000_060), uptime: 0s },
-    seed: 0,
-  }
+  var server = Server.upgraded(saved)
 
   expect server.send("ASSIGNMENTS") == "OK 0"
   expect server.send("RATINGS ann") == "OK 2\noverall 1939 0 1\nadd_2_digit 1939 0 1"
@@ -438,11 +407,7 @@ const school_before_removals = [
 
 test "a school that was saved before removals opens, and its pupils can be removed" {
   saved = codec.from_hex(school_before_removals) else panic("not hex")
-  var server = Server {
-    school: test_snapshot.opened_whole(saved),
-    reading: Reading { start_date: Moment.from_seconds(1_800_000_060), uptime: 0s },
-    seed: 0,
-  }
+  var server = Server.upgraded(saved)
 
   expect server.send("PUPILS") == "OK 2\nann 2000\nbo 2000"
   for verb in ["REMOVE", "ENROLL"] { expect server.send("{verb} ann") == "OK" }
