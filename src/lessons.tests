@@ -54,3 +54,45 @@ test "a new pupil gets items that they can do, after others have made those type
   kinds = List.filled_by(200, _ => server.do_item("ann", first_four))
   expect kinds.count(kind => first_four.has(kind)) >= 149
 }
+
+// Each of the first `pupils` does this many items, and knows the types whose bits are set.
+type Lesson { pupils: u8, items: u8, known_bits: u16 }
+
+type Lessons = List<Lesson> where it.size <= 3
+
+// Returns a school whose ratings are wherever these lessons have left them.
+fn after_lessons(lessons: Lessons, seed: Int) -> Server {
+  var server = Server.new(seed)
+  class = server.enroll_class()
+  for lesson in lessons {
+    known = Kind.all.filter(kind => ((lesson.known_bits >> Int(kind)) & 1) == 1)
+    for _ in 0..lesson.items % 64 {
+      for name in class.first_items(lesson.pupils) { _ = server.do_item(name, known) }
+    }
+  }
+
+  server
+}
+
+test "after any lessons, 45 right answers take a pupil to the top" (lessons: Lessons, seed: u32) {
+  set_time_limit(120s)
+  var server = after_lessons(lessons, seed)
+  kinds = List.filled_by(50, _ => server.do_item("pupil-0", Kind.all))
+  expect kinds[45..].all(kind => kind is :short_division | :long_multiplication)
+}
+
+type KnownCount = Int where 2 <= it <= 16
+
+test "after any lessons, a new pupil can soon do about three items in four" (
+  lessons: Lessons,
+  known_count: KnownCount,
+  seed: u32,
+) {
+  set_time_limit(120s)
+  var server = after_lessons(lessons, seed)
+  expect server.send("ENROLL ann") == "OK"
+  known = Kind.all[..known_count]
+  kinds = List.filled_by(100, _ => server.do_item("ann", known))
+  expect kinds[..4].any(kind => known.has(kind))
+  expect kinds.count(kind => known.has(kind)) >= 73
+}

@@ -55,6 +55,8 @@ type PlainAssignment { id: Int, item_type: ItemType, count: Int }
 
 type PlainPupil {
   overall: Score = Score { rating: 2000 },
+  step: Int = Int(ItemType.subtract_to_20),  // A position in ItemType.
+  right_in_a_row: Int = 0,
   by_type: Map<ItemType, Score> = Map(),
   sent: List<SentItem> = [],
   is_last_open: Bool = false,
@@ -137,8 +139,11 @@ fn PlainSchool.check_next(edit self, name: Str, reply: Str) {
   }
 
   distances = ItemType.all.map(each => (pupil.overall.rating - 200 - @ratings[each]).abs())
-  suitable =
-    ItemType.all.filter(each => distances.all(other => distances[Int(each)] <= other + 150))
+  near = ItemType.all.filter(each => (Int(each) - pupil.step).abs() <= 1)
+  suitable = near.filter(each => {
+    near.all(other => distances[Int(each)] <= distances[Int(other)] + 150)
+  })
+
   cooling = pupil.sent.filter(item => @now - item.at < item.item_type.window)
   free = ItemType.all.filter(each => cooling.count(item => item.item_type == each) < each.size)
   assignment = pupil.unfinished().filter(each => free.has(each.item_type)).first()
@@ -178,6 +183,14 @@ fn PlainSchool.answer(edit self, name: Str, number: Int, given: Int) -> Text {
 
   verdict = "OK {if is_right { "right" } else { "wrong" }} {item.answer}"
   if item.assignment_id is not none { return "{verdict} 0 {pupil.overall.rating}" }
+
+  pupil.right_in_a_row = if is_right { pupil.right_in_a_row + 1 } else { 0 }
+  if pupil.right_in_a_row == 3 {
+    pupil.step = min(pupil.step + 1, 15)
+    pupil.right_in_a_row = 0
+  }
+
+  if not is_right { pupil.step = max(pupil.step - 1, 0) }
 
   change = pupil.overall.points(opponent, is_right).clamp(opponent - 4000, opponent)
   pupil.overall.record(change, is_right)
