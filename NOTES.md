@@ -25,18 +25,20 @@
     a restart.
 12. With the memory that README.md gives, a school within the limits keeps serving, and is saved at
     shutdown.
+13. An ordinary item is never more than one type from the pupil's step, whatever the ratings are.
+14. Only a pupil's own ordinary answers, reset or removal change their step.
 
 ## Other rules
-- A pupil has one overall rating, which chooses their ordinary items and trades points with the
-  types. They also have a rating in each type that they've answered, which is only for reports.
+- A pupil has one overall rating, which helps to choose their ordinary items and trades points with
+  the types. They also have a rating in each type that they've answered, which is only for reports.
 - Ratings run from 0 to 4000. A pupil starts at 2000, and the types at 1500 to 3000, 100 apart.
 - An answer moves at most 96 points at first. That falls by one with each answer, down to 24. The
   chance of a right answer is rounded to a thousandth, and the change to a point.
 - If a change would take the pupil or the type out of range, both changes are cut short.
 - Since points are only traded, a rating places a pupil within this school. A whole school that
   improves shows as types whose ratings fall.
-- The ideal type is rated 200 below the pupil, who then gets about three items in four right. A type
-  suits if it's at most 150 further from that than the closest type is. One is picked at random.
+- An item whose assignment was removed moves the step no more than any other assigned item does.
+  Nor does an assigned answer or a dropped item break a run of right answers.
 - When every item that's assigned to a pupil or suits them is cooling down, they wait, and aren't
   given any other.
 - Items are the same if they read the same, so `3 + 4` and `4 + 3` differ.
@@ -53,8 +55,8 @@
   moves by the same formula, without taking points from the type.
 - The weakest types are those in which the pupil's rating has the least lead over the type's, among
   those that they've got wrong at least once. A tie goes to the type that `TYPES` lists first.
-- A reset clears the pupil's ratings, counts of answers, assignments and open item. It keeps their
-  cooldown windows and item numbers, and gives no points back to the types.
+- A reset clears the pupil's ratings, step, counts of answers, assignments and open item. It keeps
+  their cooldown windows and item numbers, and gives no points back to the types.
 - A removal clears the same things, and frees the pupil's place at once. Every request but `ENROLL`
   then treats the name as one that was never enrolled.
 - `ENROLL` accepts a removed name at once, if there's room. The pupil is then as after a reset.

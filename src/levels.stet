@@ -1,6 +1,7 @@
-// Which types of item suit a pupil.
+// Which types of item suit a pupil. Their step says which may, and ratings choose among those.
 must only panic explicitly
 
+import bytes { Bytes }
 import ./items { Kind }
 import ./ratings { KindRatings, Rating }
 
@@ -10,19 +11,61 @@ const ideal_lead = 200
 // How much further from the ideal than the best type another may be, and still suit.
 const tolerance = 150
 
-// Returns the types that suit a pupil. There's always one, even for a pupil far beyond them all.
-pub fn suitable_kinds(pupil: Rating, kinds: KindRatings) -> List<Kind> {
-  claim result.size > 0
-  claim every kind: Kind { result.has(kind) == suits(kind, pupil, kinds) }
+// This many right answers in a row move a step up.
+const full_streak = 3
 
-  best = Kind.all.map(kind => misfit(pupil, kinds.of(kind))).min() else panic("there are types")
-  Kind.all.filter(kind => misfit(pupil, kinds.of(kind)) <= best + tolerance)
+pub type Streak = Int where 0 <= it < full_streak
+
+// Where a pupil has got to in the order of the types. Only their own answers move it, whereas any
+// pupil's can move the types' ratings.
+pub type Step { pub readonly kind: Kind = :subtract_to_20, pub readonly streak: Streak = 0 }
+
+pub Step is Bytes
+
+pub fn Step.new() -> Step { Step {} }
+
+// An ordinary answer has moved the step, or counted toward that.
+pub spec fn Step.has_recorded(self, earlier: Step, is_right: Bool) -> Bool {
+  if not is_right {
+    Int(@kind) == max(Int(earlier.kind) - 1, 0) and @streak == 0
+  } else if earlier.streak == 2 {
+    Int(@kind) == min(Int(earlier.kind) + 1, 15) and @streak == 0
+  } else {
+    @kind == earlier.kind and @streak == earlier.streak + 1
+  }
+}
+
+pub fn Step.record(edit self, is_right: Bool) {
+  claim @has_recorded(old self, is_right)
+
+  if is_right and @streak + 1 < full_streak {
+    @streak += 1
+  } else {
+    @streak = 0
+    if Kind.all.get(Int(@kind) + (if is_right { 1 } else { -1 })) is some(next) { @kind = next }
+  }
+}
+
+// Returns the types that suit a pupil. There's always one, however far off their ratings are.
+pub fn suitable_kinds(step: Kind, pupil: Rating, kinds: KindRatings) -> List<Kind> {
+  claim result.size > 0
+  claim every kind: Kind { result.has(kind) == suits(kind, step, pupil, kinds) }
+
+  near = Kind.all.filter(kind => (Int(kind) - Int(step)).abs() <= 1)
+  best = near.map(kind => misfit(pupil, kinds.of(kind))).min() else panic("the step is near itself")
+  near.filter(kind => misfit(pupil, kinds.of(kind)) <= best + tolerance)
 }
 
 fn misfit(pupil: Rating, kind: Rating) -> Int { (pupil - ideal_lead - kind).abs() }
 
-pub spec fn suits(kind: Kind, pupil: Int, kinds: KindRatings) -> Bool {
-  every other in Kind.all {
-    (pupil - 200 - kinds.of(kind)).abs() <= (pupil - 200 - kinds.of(other)).abs() + 150
+pub spec fn suits(kind: Kind, step: Kind, pupil: Int, kinds: KindRatings) -> Bool {
+  is_near(kind, step) and every other in Kind.all {
+    not is_near(other, step) or distance(kind, pupil, kinds) <= distance(other, pupil, kinds) + 150
   }
+}
+
+spec fn is_near(kind: Kind, step: Kind) -> Bool { Int(step) - 1 <= Int(kind) <= Int(step) + 1 }
+
+spec fn distance(kind: Kind, pupil: Int, kinds: KindRatings) -> Int {
+  (pupil - 200 - kinds.of(kind)).abs()
 }

@@ -1,8 +1,14 @@
-fn suitable(pupil: Rating) -> List<Kind> { suitable_kinds(pupil, KindRatings.new()) }
+fn suitable(step: Kind, pupil: Rating) -> List<Kind> {
+  suitable_kinds(step, pupil, KindRatings.new())
+}
 
-expect suitable(2000) == [:add_to_20, :subtract_to_20, :add_2_digit]
-expect suitable(0) == [:add_to_10, :subtract_to_10]
-expect suitable(4000) == [:short_division, :long_multiplication]
+expect suitable(:subtract_to_20, 2000) == [:add_to_20, :subtract_to_20, :add_2_digit]
+expect suitable(:add_to_10, 0) == [:add_to_10, :subtract_to_10]
+expect suitable(:long_multiplication, 4000) == [:short_division, :long_multiplication]
+
+// A rating that's far from the step only picks the neighbors on its side.
+expect suitable(:subtract_to_20, 0) == [:add_to_20, :subtract_to_20]
+expect suitable(:subtract_to_20, 4000) == [:subtract_to_20, :add_2_digit]
 
 test "a type that has proved hard goes to stronger pupils" {
   var kinds = KindRatings.new()
@@ -11,6 +17,21 @@ test "a type that has proved hard goes to stronger pupils" {
     _ = kinds.trade(:add_to_20, edit pupil, false, 24)
   }
 
-  expect not suitable_kinds(2000, kinds).has(:add_to_20)
-  expect suitable_kinds(2600, kinds).has(:add_to_20)
+  expect not suitable_kinds(:subtract_to_20, 2000, kinds).has(:add_to_20)
+  expect suitable_kinds(:subtract_to_20, 2600, kinds).has(:add_to_20)
 }
+
+// Each + is a right answer, and each - a wrong one.
+fn step_after(answers: Str) -> Kind {
+  var step = Step.new()
+  for answer in answers.bytes { step.record(answer == '+') }
+
+  step.kind
+}
+
+expect step_after("++") == :subtract_to_20
+expect step_after("+++++") == :add_2_digit
+expect step_after("++++++") == :subtract_2_digit
+expect step_after("++-++") == :add_to_20
+expect step_after("-----+++") == :subtract_to_10
+expect step_after("+".repeat(100) + "-") == :short_division

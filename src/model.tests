@@ -297,6 +297,7 @@ test "every reply agrees with a plain school's" (steps: Steps, seed: u32) { _ = 
 test "over two long days, they agree on every type, on waiting and on the quota" {
   day: List<Step> = [
     :practice(:ann, 250, 0),
+    :practice(:ann, 16, 4),
     :practice(:bo, 250, 4),
     :pass_time(299),
     :practice(:bo, 10, 4),

@@ -23,6 +23,7 @@ spec fn differ_only_in_reports(one: Pupil?, other: Pupil?) -> Bool {
   a = one else return other is none
   b = other else return false
   a.rating == b.rating
+    and a.step == b.step
     and a.tally == b.tally
     and identical(a.history, b.history)
     and a.served_count == b.served_count

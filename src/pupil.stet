@@ -6,7 +6,7 @@ import random
 import ./assignments { Assignments, Count }
 import ./history { History }
 import ./items { Item, Kind }
-import ./levels
+import ./levels { Step }
 import ./ratings { KindRatings, Rating, Tally }
 import ./refusal { Refusal }
 import ./skills { Skills }
@@ -19,7 +19,7 @@ pub data Mark { item: Item, is_right: Bool, change: Int, rating: Rating }
 
 // Why an item was served, which decides what its answer changes.
 pub type Purpose =
-  | ordinary   // It suits the pupil's level, and trades points.
+  | ordinary   // It suits the pupil's level, trades points and moves their step.
   | assigned   // It counts toward the pupil's assignment in its type.
   | withdrawn  // Its assignment has been removed. It trades no points, and counts toward nothing.
 
@@ -32,6 +32,7 @@ pub type Pupil {
   pub readonly open_item: Item? = none,  // The last item that was served, until it's answered.
   pub readonly assignments: Assignments = Assignments.new(),
   pub readonly purpose: Purpose = :ordinary,  // The open item's, if there is one.
+  pub readonly step: Step = Step.new(),
 }
   // So an answer can't count toward an assignment that's finished, or that was set after its item.
   claim if @open_item is some(item) and @purpose is :assigned {
@@ -50,9 +51,11 @@ pub fn Pupil.afresh(take history: History, served_count: Size) -> Pupil {
 
 pub fn Pupil.regrown(self) -> Pupil { Pupil { ..self, history: @history.regrown() } }
 
-// The pupil has the first rating, no answers, no assignments and no open item.
+// The pupil has the first rating and step, no answers, no assignments and no open item.
 pub spec fn Pupil.is_fresh(self) -> Bool {
   @rating == 2000
+    and @step.kind is :subtract_to_20
+    and @step.streak == 0
     and @tally.right + @tally.wrong == 0
     and @skills.by_kind.is_empty()
     and @assignments.by_kind.is_empty()
@@ -81,7 +84,7 @@ pub spec fn Pupil.is_due(
     :assigned => @assignments.has_unfinished(kind) and every other: Kind {
       not (@assignments.is_older(other, kind) and @has_work_free(other, now))
     }
-    :ordinary => levels.suits(kind, @rating, kinds)
+    :ordinary => levels.suits(kind, @step.kind, @rating, kinds)
       and every other: Kind { not @has_work_free(other, now) }
     :withdrawn => false
   }
@@ -108,13 +111,14 @@ spec fn Pupil.keeps_items_and_ratings(self, earlier: Pupil) -> Bool {
     and @served_count == earlier.served_count
     and identical(@history, earlier.history)
     and @rating == earlier.rating
+    and @step == earlier.step
     and @tally == earlier.tally
     and identical(@skills, earlier.skills)
 }
 
 pub spec fn Pupil.has_to_wait(self, kinds: KindRatings, now: Moment) -> Bool {
   every kind: Kind {
-    not (levels.suits(kind, @rating, kinds) or @assignments.has_unfinished(kind))
+    not (levels.suits(kind, @step.kind, @rating, kinds) or @assignments.has_unfinished(kind))
       or @history.has_none_free(kind, now)
   }
 }
@@ -135,7 +139,7 @@ pub fn Pupil.serve(edit self, kinds: KindRatings, now: Moment, seed: Int) -> Ser
   claim if fails { (old self).has_to_wait(kinds, now) }
   claim @history.remembers(old @history, now)
   claim @rating == old @rating and @tally == old @tally and identical(@skills, old @skills)
-  claim identical(@assignments, old @assignments)
+  claim identical(@assignments, old @assignments) and @step == old @step
   claim if fails {
     @open_item == old @open_item and @purpose == old @purpose and @served_count == old @served_count
   }
@@ -143,6 +147,7 @@ pub fn Pupil.serve(edit self, kinds: KindRatings, now: Moment, seed: Int) -> Ser
   (item, purpose) = choose_item(
     edit @history,
     @assignments.unfinished_kinds(),
+    @step.kind,
     @rating,
     kinds,
     now,
@@ -154,11 +159,12 @@ pub fn Pupil.serve(edit self, kinds: KindRatings, now: Moment, seed: Int) -> Ser
   Served { number: @served_count, item }
 }
 
-// Tries the assigned types in turn, and then those that suit a rating, in a random order. It isn't
+// Tries the assigned types in turn, and then those that suit the pupil, in a random order. It isn't
 // given the whole pupil, so that the choice can't depend on what's only for teachers.
 fn choose_item(
   edit served: History,
   assigned: [Kind],
+  step: Kind,
   rating: Rating,
   kinds: KindRatings,
   now: Moment,
@@ -168,7 +174,7 @@ fn choose_item(
   claim if result is some((item, purpose)) {
     served.has_served(old served, item, now) and match purpose {
       :assigned => (old served).is_first_free(item.kind, assigned, now)
-      :ordinary => levels.suits(item.kind, rating, kinds)
+      :ordinary => levels.suits(item.kind, step, rating, kinds)
       :withdrawn => false
     }
   }
@@ -179,14 +185,14 @@ fn choose_item(
 
   claim if result is none {
     every kind: Kind {
-      not levels.suits(kind, rating, kinds) or (old served).has_none_free(kind, now)
+      not levels.suits(kind, step, rating, kinds) or (old served).has_none_free(kind, now)
     }
   }
 
   var rng = random.new(seed)
   if serve_first(edit served, assigned, now, edit rng) is some(item) { return (item, :assigned) }
 
-  var suitable = levels.suitable_kinds(rating, kinds)
+  var suitable = levels.suitable_kinds(step, rating, kinds)
   rng.shuffle(edit suitable)
   (try serve_first(edit served, suitable, now, edit rng), :ordinary)
 }
@@ -222,7 +228,7 @@ fn serve_first(
   none
 }
 
-// Marks an answer to the open item. Only an ordinary item trades points with its type, since
+// Marks an answer to the open item. Only an ordinary item trades points and moves the step, since
 // drilling weak pupils would drag down their level and make the type look hard for everyone.
 pub fn Pupil.answer(edit self, edit kinds: KindRatings, number: Int, given: Int) -> Mark {
   item = @open_item else fail Refusal.stale
@@ -235,6 +241,7 @@ pub fn Pupil.answer(edit self, edit kinds: KindRatings, number: Int, given: Int)
     :ordinary => {
       change = kinds.trade(item.kind, edit @rating, is_right, @tally.stake())
       @tally.count(is_right)
+      @step.record(is_right)
     }
     :assigned => @assignments.record(item.kind, is_right)
     :withdrawn => {}
