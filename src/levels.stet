@@ -24,6 +24,17 @@ pub Step is Bytes
 
 pub fn Step.new() -> Step { Step {} }
 
+// The step of a pupil who was saved before there were steps.
+pub fn Step.closest(pupil: Rating, kinds: KindRatings) -> Step {
+  claim result.streak == 0 and every other in Kind.all {
+    gap = distance(other, pupil, kinds) - distance(result.kind, pupil, kinds)
+    gap > 0 or (gap == 0 and Int(result.kind) <= Int(other))
+  }
+
+  kind = Kind.all.min_by(kind => misfit(pupil, kinds.of(kind))) else panic("there are types")
+  Step { kind }
+}
+
 // An ordinary answer has moved the step, or counted toward that.
 pub spec fn Step.has_recorded(self, earlier: Step, is_right: Bool) -> Bool {
   if not is_right {

@@ -10,6 +10,9 @@ expect suitable(:long_multiplication, 4000) == [:short_division, :long_multiplic
 expect suitable(:subtract_to_20, 0) == [:add_to_20, :subtract_to_20]
 expect suitable(:subtract_to_20, 4000) == [:subtract_to_20, :add_2_digit]
 
+expect Step.closest(2050, KindRatings.new()).kind == :subtract_to_20  // This is a tie.
+expect Step.closest(2051, KindRatings.new()).kind == :add_2_digit
+
 test "a type that has proved hard goes to stronger pupils" {
   var kinds = KindRatings.new()
   for _ in 0..30 {

@@ -12,7 +12,9 @@ with scenarios
 const teacher_token = "teacher-0123456789abcdef"
 const tablet_token = "tablet-0123456789abcdef"
 
-fn with_server(scene: fn()) {
+fn with_server(scene: fn()) { with_files([], scene) }
+
+fn with_files(files: [(Str, [u8])], scene: fn()) {
   scenarios.run(
     main,
     settings: [
@@ -21,6 +23,7 @@ fn with_server(scene: fn()) {
       "TEACHER_TOKENS=jones:{teacher_token}",
       "TABLET_TOKENS=room-1:{tablet_token}",
     ],
+    files: files,
     scene,
   )
 }
@@ -1074,5 +1077,61 @@ test "an answer that races its pupil's removal and return is never taken for a n
     expect send("teacher", "RATINGS ann") == "OK 1\noverall 2000 0 0"
     change = if reply is "ERR missing" | "ERR stale" { 0 } else { first_points[item.kind] }
     expect total_of_ratings() == total - change
+  })
+}
+
+// Answers the pupil's next item, and gets it right if it's of one of these types. Returns its type.
+fn do_item(name: Str, known: [Text]) -> Text {
+  item = test_pupil.read_item(send("tablet", "NEXT {name}"))
+  (given, verdict) = if known.has(item.kind) { (item.answer, "right") } else { (-1, "wrong") }
+  expect send("tablet", "ANSWER {name} {item.number} {given}").starts_with("OK {verdict} ")
+  item.kind
+}
+
+fn every_type() -> List<Text> { test_pupil.ratings(send("teacher", "TYPES")).keys() }
+
+// The last build without steps saved these schools of 30 at a shutdown, and gave these reports. In
+// the first, they'd taken turns at 40 items, and got only add_to_10 right. In the second, each in
+// turn had answered up to 300, and got only the first four types wrong.
+const stuck_school = embed "old_schools/stuck/"
+const spoiled_school = embed "old_schools/spoiled/"
+
+fn with_old_school(files: [(Str, [u8])], scene: fn()) {
+  paths = files.map(((name, _)) => "data/{name}")
+  with_files(List.filled_by(files.size, at => (paths[at][..], files[at].1)), () => {
+    sign_in_teacher("teacher")
+    sign_in_tablet("tablet")
+    var requests: List<Text> = ["PUPILS", "TYPES", "ASSIGNMENTS"]
+    for index in 0..30 {
+      requests += ["RATINGS pupil-{index}", "WEAKEST pupil-{index}"]
+    }
+
+    expect requests.map(request => "{send("teacher", request)}\n").join("")
+      == scenarios.read_file("data/reports.txt")
+    scene()
+  })
+}
+
+test "a class that an earlier build left stuck starts at the first step, and moves on" {
+  with_old_school(stuck_school, () => {
+    known = every_type()
+    for _ in 0..3 {
+      expect do_item("pupil-0", known) is "add_to_10" | "subtract_to_10"
+    }
+
+    // The pupils aren't placed again.
+    if each(true, false) { send_sigterm() } else { kill() }
+    start([])
+    reconnect()
+    for _ in 0..3 { _ = do_item("pupil-0", known) }
+    expect do_item("pupil-0", known) is "subtract_to_10" | "add_to_20" | "subtract_to_20"
+  })
+}
+
+test "where an earlier build's ratings were spoiled, a beginner soon gets an item they can do" {
+  with_old_school(spoiled_school, () => {
+    expect send("teacher", "ENROLL ann") == "OK"
+    known: List<Text> = ["add_to_10", "subtract_to_10"]
+    expect List.filled_by(4, _ => do_item("ann", known)).any(kind => known.has(kind))
   })
 }

@@ -51,6 +51,11 @@ pub fn Pupil.afresh(take history: History, served_count: Size) -> Pupil {
 
 pub fn Pupil.regrown(self) -> Pupil { Pupil { ..self, history: @history.regrown() } }
 
+// Gives a step to a pupil who was saved before there were steps.
+pub fn Pupil.placed(take self, kinds: KindRatings) -> Pupil {
+  Pupil { ..self, step: Step.closest(@rating, kinds) }
+}
+
 // The pupil has the first rating and step, no answers, no assignments and no open item.
 pub spec fn Pupil.is_fresh(self) -> Bool {
   @rating == 2000

@@ -78,14 +78,14 @@ pub School is state_machine.InRows {
   fn restore_whole(edit self, saved: [u8]) -> Bool {
     whole = bytes.try_decode<WholeSchool>(saved) else return false
     @restore(:common(whole.kinds, whole.clock))
-    for name, pupil in take whole.pupils { @restore(:pupil(name, pupil)) }
+    for name, pupil in take whole.pupils { @restore(:pupil(name, pupil.placed(@kinds))) }
     for name, leaver in whole.leavers.by_name { @restore(:leaver(name, leaver)) }
 
     true
   }
 }
 
-// The snapshot that earlier builds wrote.
+// The snapshot that earlier builds wrote. Its pupils have no steps.
 data WholeSchool {
   pupils: Map<Name, Pupil> = Map(),
   kinds: KindRatings = KindRatings.new(),
