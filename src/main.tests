@@ -821,7 +821,7 @@ test "three pupils are set practice, do it and are followed up, through a kill a
   with_ann(() => { _ = practice_with_three_pupils() })
 }
 
-test "those pupils are then removed, through a kill, and others fill their places" {
+test "those pupils are then removed, through a kill, and others fill their places and find their level" {
   set_time_limit(120s)
   with_ann(() => {
     (anns_kind, cys_item) = practice_with_three_pupils()
@@ -901,7 +901,55 @@ test "those pupils are then removed, through a kill, and others fill their place
     expect send("teacher", "REMOVE dee") == "OK"
     expect send("teacher", "ENROLL eve") == "OK"
     expect send("teacher", "ENROLL dee") == "ERR full"
+
+    follow_eves_step()
+    follow_a_class_of_beginners()
   })
+}
+
+fn follow_eves_step() {
+  known = every_type()
+
+  // Wrong answers take her down to the first step.
+  kinds =
+    List.filled_by(55, index => if index < 4 { do_item("eve", []) } else { do_item("eve", known) })
+  expect kinds[0] is "add_to_20" | "subtract_to_20" | "add_2_digit"
+  expect kinds[3..5].all(kind => kind is "add_to_10" | "subtract_to_10")
+
+  // Right ones take her up to the last.
+  expect kinds[19..22].all(kind => kind is "add_2_digit" | "subtract_2_digit" | "tables_to_5")
+  expect kinds[49..55].all(kind => kind is "short_division" | "long_multiplication")
+
+  // Neither assigned answers, a dropped item nor a kill breaks a run of three.
+  expect send("teacher", "RESET eve") == "OK"
+  for _ in 0..2 { _ = do_item("eve", known) }
+  expect send("teacher", "ASSIGN eve long_multiplication 2") == "OK"
+  for _ in 0..2 { expect do_item("eve", []) == "long_multiplication" }
+  _ = next_item("eve", 60)
+  for _ in 0..3 { _ = do_item("eve", known) }
+  kill()
+  start([])
+  reconnect()
+  _ = do_item("eve", known)
+  for number in 65..85 {
+    expect next_item("eve", number).kind is "add_2_digit" | "subtract_2_digit" | "tables_to_5"
+  }
+}
+
+fn follow_a_class_of_beginners() {
+  known = every_type()
+  class = List.filled_by(30, index => "pupil-{index}")
+  for _ in 0..40 {
+    for name in class { _ = do_item(name, ["add_to_10"]) }
+  }
+
+  for _ in 0..45 {
+    for name in class { _ = do_item(name, known) }
+  }
+
+  for name in class {
+    expect do_item(name, known) is "short_division" | "long_multiplication"
+  }
 }
 
 fn enroll_all(names: [Text]) {
@@ -1133,5 +1181,45 @@ test "where an earlier build's ratings were spoiled, a beginner soon gets an ite
     expect send("teacher", "ENROLL ann") == "OK"
     known: List<Text> = ["add_to_10", "subtract_to_10"]
     expect List.filled_by(4, _ => do_item("ann", known)).any(kind => known.has(kind))
+  })
+}
+
+// Runs a scene in which one more right answer, to this open item, moves ann up to add_2_digit.
+fn with_ann_about_to_move(scene: fn(test_pupil.SeenItem)) {
+  with_ann(() => {
+    for _ in 0..2 { _ = do_item("ann", every_type()) }
+    scene(next_item("ann", 3))
+  })
+}
+
+// subtract_2_digit is next to that step, where it suits her rating, and is two from the first.
+fn has_ann_moved_up() -> Bool {
+  kinds = List.filled_by(60, _ => test_pupil.read_item(send("tablet", "NEXT ann")).kind)
+  kinds.has("subtract_2_digit")
+}
+
+test "whatever fails, an answer moves the step exactly when it counts" {
+  with_ann_about_to_move(item => {
+    reply = simulate(() => send("tablet", "ANSWER ann 3 {item.answer}"))
+
+    reconnect()
+    was_saved = send("teacher", "RATINGS ann").lines()[1].ends_with(" 3 0")
+    expect was_saved or not reply.starts_with("OK")
+    expect has_ann_moved_up() == was_saved
+  })
+}
+
+test "an answer that races a reset and another pupil's answer leaves the first step" {
+  with_ann_about_to_move(item => {
+    expect send("teacher", "ENROLL bo") == "OK"
+    sign_in_tablet("other")
+    requests = [
+      ("tablet", "ANSWER ann 3 {item.answer}"),
+      ("other", "ANSWER bo 1 {next_item("bo", 1).answer}"),
+      ("teacher", "RESET ann"),
+    ]
+    _ = simulate(only: [], () => tasks.map(requests, ((name, request)) => send(name, request)))
+
+    expect not has_ann_moved_up()
   })
 }
