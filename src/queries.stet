@@ -38,14 +38,20 @@ pub fn run_if_room(school: School, lookup: Lookup) -> Outcome {
 fn room_needed(school: School, query: Query) -> Size {
   match query {
     :pupils => 256 * school.pupils.size
-    :all_assignments => 128 * school.pupils.size + 2 * max_assignments_size(school)
+    :all_assignments => 128 * school.pupils.size + 2 * Int(max_assignments_size(school))
     :kinds | :ratings(_) | :weakest(_) | :assignments(_) => 0
   }
 }
 
 // The bytes in the listing of all assignments. Each line has at most 32 besides a pupil's name.
-fn max_assignments_size(school: School) -> Size {
-  32 + school.pupils.map((name, pupil) => (name.size + 32) * pupil.assignments.by_kind.size).sum()
+fn max_assignments_size(school: School) -> u32 {
+  var size: u32 = 32
+  for name, pupil in school.pupils {
+    size = u32.of(size + (name.size + 32) * pupil.assignments.by_kind.size)
+      else panic("a full school's listing is about 10 MB")
+  }
+
+  size
 }
 
 pub fn run(school: School, query: Query) -> Text {
@@ -71,7 +77,7 @@ pub fn run(school: School, query: Query) -> Text {
 
 // This can be megabytes long, so it's written straight into a text that has room for it.
 fn all_assignments(school: School) -> Text {
-  var reply = "OK {school.pupils.map((_, pupil) => pupil.assignments.by_kind.size).sum()}"
+  var reply = "OK {school.pupils.map((_, pupil) => i128(pupil.assignments.by_kind.size)).sum()}"
   reply.reserve(max_assignments_size(school))
   for name in school.pupils.keys().sorted() {
     pupil = school.pupils.get(name) else panic("the name is one of the keys")
