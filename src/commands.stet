@@ -49,7 +49,7 @@ pub fn run(edit school: School, command: Command) -> Text fails Refusal {
   claim if command is :stop(_) { identical(school.pupils, (old school).pupils) }
   claim command is :answer(_, _, _) or identical(school.kinds, (old school).kinds)
   claim command is :answer(_, _, _) | :reset(_) | :remove(_)
-    or school.keeps_pupils_ratings(old school)
+    or (school.keeps_pupils_ratings(old school) and school.keeps_steps(old school))
   claim command is :answer(_, _, _) or school.credits_no_work(old school)
   claim command is :reset(_) | :remove(_) | :unassign(_, _) or school.loses_no_work(old school)
 

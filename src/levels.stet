@@ -64,6 +64,11 @@ pub fn suitable_kinds(step: Kind, pupil: Rating, kinds: KindRatings) -> List<Kin
 
   near = Kind.all.filter(kind => (Int(kind) - Int(step)).abs() <= 1)
   best = near.map(kind => misfit(pupil, kinds.of(kind))).min() else panic("the step is near itself")
+  prove every kind: Kind { near.has(kind) == is_near(kind, step) }
+  prove every kind: Kind {
+    if suits(kind, step, pupil, kinds) { distance(kind, pupil, kinds) <= best + 150 }
+  }
+
   near.filter(kind => misfit(pupil, kinds.of(kind)) <= best + tolerance)
 }
 

@@ -34,7 +34,7 @@ pub type School {
   claim every method except [answer, restore, restore_whole] { identical(@kinds, old @kinds) }
   claim every method except [enroll, remove, restore, restore_whole] { @keeps_roll(old self) }
   claim every method except [answer, reset, remove, restore, restore_whole] {
-    @keeps_pupils_ratings(old self)
+    @keeps_pupils_ratings(old self) and @keeps_steps(old self)
   }
   claim every method except [answer, reset, remove, assign, unassign, restore, restore_whole] {
     @keeps_assignments(old self)
@@ -138,6 +138,10 @@ pub spec fn School.keeps_pupils_ratings(self, earlier: School) -> Bool {
       and pupil.tally == was.tally
       and identical(pupil.skills, was.skills)
   }
+}
+
+pub spec fn School.keeps_steps(self, earlier: School) -> Bool {
+  every name, was in earlier.pupils { @pupils.get(name)?.step == was.step }
 }
 
 pub spec fn School.keeps_assignments(self, earlier: School) -> Bool {
@@ -255,6 +259,11 @@ pub fn School.serve(edit self, name: Name, reading: Reading, seed: Int) -> Serve
       and @pupils[name].served_count == result.number
   }
 
+  // **Within reach.** An ordinary item is at most one type from the step, whatever the ratings are.
+  claim if succeeds and @pupils[name].purpose is :ordinary {
+    (Int(result.item.kind) - Int((old @pupils)[name].step.kind)).abs() <= 1
+  }
+
   claim if succeeds { result.number == (old self).last_number_of(name) + 1 }
 
   claim @keeps_others(old self, name)
@@ -317,6 +326,15 @@ pub fn School.answer(edit self, name: Name, number: Int, given: Int) -> Mark {
       and identical(@kinds, old @kinds)
       and @pupils[name].rating == was.rating
       and @pupils[name].tally == was.tally
+  }
+
+  // **Only ordinary answers move the step.**
+  claim if succeeds {
+    if was.purpose is :ordinary {
+      @pupils[name].step.has_recorded(was.step, result.is_right)
+    } else {
+      @pupils[name].step == was.step
+    }
   }
 
   // **Exact progress.** The answer counts toward the assignment that its item was served for.
