@@ -261,6 +261,27 @@ test "the server won't start if a tablet's token is also a teacher's" {
   })
 }
 
+test "the server won't start with a token that can't sign in, and says why without showing it" {
+  with_server(() => {
+    list = each("TEACHER_TOKENS", "TABLET_TOKENS")
+    (token, reason) =
+      each(("correct horse battery staple", "one word"), ("x".repeat(249), "248 bytes"))
+    send_sigterm()
+    since = checkpoint()
+    start(["{list}=jones:{token}"])
+    expect since.exit_codes() == [2]
+    expect since.log_lines().any(line => line.contains(list) and line.contains(reason))
+    expect since.places_reached(token).is_empty()
+  })
+}
+
+test "a teacher's token may have 248 bytes" {
+  with_server(() => {
+    start(["TEACHER_TOKENS=jones:{"x".repeat(248)}"])
+    expect send("teacher", "TEACHER {"x".repeat(248)}") == "OK"
+  })
+}
+
 test "items are numbered, and are only served to a pupil who is enrolled" {
   with_ann(() => {
     for number in 1..=3 {
