@@ -1,4 +1,5 @@
 // These tests run the real main on a simulated network, disk and clock.
+import json
 import tasks
 import server/scenarios {
   checkpoint, close, kill, move_clock, power_loss, send_sigterm, set_disk_fault, start, wait,
@@ -279,6 +280,44 @@ test "a teacher's token may have 248 bytes" {
   with_server(() => {
     start(["TEACHER_TOKENS=jones:{"x".repeat(248)}"])
     expect send("teacher", "TEACHER {"x".repeat(248)}") == "OK"
+  })
+}
+
+table TokenPiece | spelling: Str {
+  letter         | "x"
+  accent         | "é"
+  colon          | ":"
+  backslash      | "\\"
+  space          | " "
+  tab            | "\t"
+}
+
+type TokenPieces = List<TokenPiece> where it.size <= 4
+
+test "the server starts just if each token is one word that fits, and each then signs in" (
+  pieces: TokenPieces,
+  is_long: Bool,
+) {
+  set_time_limit(120s)
+  token =
+    "t".repeat(if is_long { 245 } else { 16 }) + pieces.map(piece => piece.spelling).join("") + "t"
+  (role, other) = each(("TEACHER", teacher_token), ("TABLET", tablet_token))
+  list = each(
+    "Ms Jones:{token},smith:{other}",
+    "Ms Jones:{other},smith:{token}",
+    " " + json.encode(Map<Text, Text>.of_pairs([(other, "Ms Jones"), (token, "smith")])),
+  )
+  with_server(() => {
+    send_sigterm()
+    since = checkpoint()
+    start(["{role}_TOKENS={list}"])
+    if token.size <= 248 and not pieces.any(piece => piece is :space | :tab) {
+      expect send("client", "{role} {token}") == "OK"
+    } else {
+      expect since.exit_codes() == [2] and since.was_logged("{role}_TOKENS")
+    }
+
+    expect not since.was_logged(token)
   })
 }
 
