@@ -1,21 +1,58 @@
 // Who is on a connection, and what they may ask.
+import json
 import net
+import settings
 import server/auth_throttle
 import server/config
 import ./protocol { Request }
+
+pub const max_sign_in_size = 256
+
+// The longer sign-in has to hold it.
+const max_token_size = max_sign_in_size - "TEACHER ".size
 
 pub type Role = tablet | teacher
 
 pub type Tokens { tablets: config.Tokens, teachers: config.Tokens }
 
 pub fn tokens_from_env() -> Tokens {
-  tablets = config.tokens_from_env("TABLET_TOKENS")
-  teachers = config.tokens_from_env("TEACHER_TOKENS")
+  tablets = read_tokens("TABLET_TOKENS")
+  teachers = read_tokens("TEACHER_TOKENS")
   if tablets.overlaps(teachers) {
     fail config.invalid("TABLET_TOKENS", "has a token that's also a teacher's")
   }
 
   Tokens { tablets, teachers }
+}
+
+// A config.Tokens doesn't show its tokens, so they're checked in the variable itself.
+fn read_tokens(variable: Literal) -> config.Tokens {
+  tokens = config.tokens_from_env(variable)
+  list = settings.secret(variable) else fail config.invalid(variable, "isn't set")
+  listed = tokens_in(list.expose()) else fail config.invalid(variable, "can't be read")
+  for token in listed {
+    if token.words().count() != 1 {
+      fail config.invalid(variable, "has a token that isn't one word, so it can't sign in")
+    }
+
+    if token.size > max_token_size {
+      fail config.invalid(
+        variable,
+        "has a token of over {max_token_size} bytes, so it can't sign in",
+      )
+    }
+  }
+
+  tokens
+}
+
+// A list is either `name:token` pairs, or a JSON object from tokens to names.
+fn tokens_in(list: Str) -> List<Text>? {
+  if list.trim_start().starts_with("\{") {
+    return (try json.try_decode<Map<Text, Text>>(list)).keys()
+  }
+
+  list.split(',').filter_map(pair => pair.cut(':').1.map(token => "{token}"))
 }
 
 // Checks a connection's first line, which is `TABLET token` or `TEACHER token`.

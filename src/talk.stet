@@ -14,7 +14,7 @@ import ./school_clock { Stopwatch }
 
 pub shared port Engine = state_machine.Machine<School, Command, Lookup, Text, Refusal, Outcome>
 
-const max_line_size = 256
+const max_tablet_line_size = 256
 const max_teacher_line_size = 2048  // An ASSIGN may name a whole class.
 const signed_in_idle_timeout = 1h   // A tablet may lie idle for most of a lesson.
 
@@ -37,13 +37,13 @@ pub fn handle_connection(
   // No request is run before a sign-in, or with any role but the one that it gave.
   claim before respond(role, _, _) { last access.sign_in returned given and given == role }
 
-  first_line = read_request(edit connection, max_line_size)
+  first_line = read_request(edit connection, access.max_sign_in_size)
   role = access.sign_in(connection.socket, first_line, tokens)
     else return connection.send("{Refusal.token.reply()}\n")
   connection.idle_timeout = signed_in_idle_timeout
   connection.send("OK\n")
 
-  max_size = if role is :teacher { max_teacher_line_size } else { max_line_size }
+  max_size = if role is :teacher { max_teacher_line_size } else { max_tablet_line_size }
   loop {
     line = read_request(edit connection, max_size)
     reply = respond(role, line, stopwatch) catch e {
