@@ -37,8 +37,8 @@
 - If a change would take the pupil or the type out of range, both changes are cut short.
 - Since points are only traded, a rating places a pupil within this school. A whole school that
   improves shows as types whose ratings fall.
-- An item whose assignment was removed moves the step no more than any other assigned item does.
-  Nor does an assigned answer or a dropped item break a run of right answers.
+- An assigned item's answer doesn't move the step, even if its assignment has been removed. An
+  ordinary item that's open in older data stays open, however far it is from the pupil's new step.
 - When every item that's assigned to a pupil or suits them is cooling down, they wait, and aren't
   given any other.
 - Items are the same if they read the same, so `3 + 4` and `4 + 3` differ.
