@@ -1254,8 +1254,11 @@ fn with_ann_about_to_move(scene: fn(test_pupil.SeenItem)) {
 
 // subtract_2_digit is next to that step, where it suits her rating, and is two from the first.
 fn has_ann_moved_up() -> Bool {
-  kinds = List.filled_by(60, _ => test_pupil.read_item(send("tablet", "NEXT ann")).kind)
-  kinds.has("subtract_2_digit")
+  requests = "NEXT ann\n".repeat(40)
+  reply =
+    write_bytes_until("tablet", requests, 60s, reply => reply.bytes().count(b => b == '\n') == 40)
+  text = reply.bytes().utf8_lossy()
+  text.lines().map(line => test_pupil.read_item(line).kind).has("subtract_2_digit")
 }
 
 test "whatever fails, an answer moves the step exactly when it counts" {
