@@ -1,14 +1,8 @@
 # Notes
 
-## Open questions
-- **Should removed pupils have a limit?** They don't count toward the school's 10,000, yet their
-  names and windows are kept, so no amount of memory covers every use of `REMOVE`. No limit is set.
-  The memory that README.md gives holds the windows of 10,000 of them beside a full school, and
-  rule 12 is taken to stop there.
-
 ## Rules that must always hold
 1. No pupil is served the same item again within its type's cooldown window, even if they're removed
-   and enrolled again. A stop counts toward a window for as long as the date says that it lasted.
+   and enrolled again. A stop counts toward a window as the rule on dates below says.
 2. After each answer, the pupil's rating change and the item type's change are whole numbers that
    add to zero.
 3. Every item's answer is correct, and is within its type's bounds.
@@ -24,70 +18,62 @@
 11. Once a removal is confirmed, that pupil is in no report until they're enrolled again, even after
     a restart.
 12. With the memory that README.md gives, a school within the limits keeps serving, and is saved at
-    shutdown.
-13. An ordinary item is never more than one type from the pupil's step, whatever the ratings are.
+    shutdown. Removed pupils have no limit, and this covers as many as README.md has measured.
+13. An ordinary item is never served more than one type from the pupil's step, whatever the ratings
+    are.
 14. Only a pupil's own ordinary answers, reset or removal change their step.
 
+Rules 1, 6 and 11 need the data folder to be whole. README.md says what a log that's cut short does.
+
 ## Other rules
-- A pupil has one overall rating, which helps to choose their ordinary items and trades points with
-  the types. They also have a rating in each type that they've answered, which is only for reports.
-- Ratings run from 0 to 4000. A pupil starts at 2000, and the types at 1500 to 3000, 100 apart.
-- An answer moves at most 96 points at first. That falls by one with each answer, down to 24. The
-  chance of a right answer is rounded to a thousandth, and the change to a point.
-- If a change would take the pupil or the type out of range, both changes are cut short.
-- Since points are only traded, a rating places a pupil within this school. A whole school that
-  improves shows as types whose ratings fall.
-- An assigned item's answer doesn't move the step, even if its assignment has been removed. An
-  ordinary item that's open in older data stays open, however far it is from the pupil's new step.
-- When every item that's assigned to a pupil or suits them is cooling down, they wait, and aren't
-  given any other.
-- Items are the same if they read the same, so `3 + 4` and `4 + 3` differ.
-- A window starts when the item is served, whether or not it's answered. `NEXT` drops an unanswered
-  item at no cost, and never sends it again within its window. After `ERR wait` it's still open.
-- A change of the machine's date while the server runs ends no window, and nor does time for which
-  the machine sleeps. A stop counts for as long as the date moved between the shutdown and the next
-  start. After a crash, it's timed from the last `NEXT`.
-- That date is believed. So setting it forward during a stop, or between the last item and a crash,
-  ends windows early.
-- Stops don't count while the date is behind the server's own clock. So after one lesson on a date
-  that's a year ahead, only running time counts for over a year.
-- A pupil's rating in a type starts at their overall rating when they first answer it, and then
-  moves by the same formula, without taking points from the type.
+**Ratings**
+- A pupil's overall rating helps to choose their ordinary items, and trades points with the types.
+  Their rating in a type is only for reports. It starts at their overall rating when they first
+  answer that type, and then moves by the same formula, without taking points from the type.
+- The types start at 1500 to 3000, 100 apart. Since points are only traded, a rating places a pupil
+  within this school, and a whole school that improves shows as types whose ratings fall.
+- An answer moves at most 96 points at first. That stake falls by one with each answer, down to 24.
+  The chance of a right answer is rounded to a thousandth, and the change to a point. If a change
+  would take the pupil or the type out of range, both changes are cut short.
 - The weakest types are those in which the pupil's rating has the least lead over the type's, among
   those that they've got wrong at least once. A tie goes to the type that `TYPES` lists first.
-- A reset clears the pupil's ratings, step, counts of answers, assignments and open item. It keeps
-  their cooldown windows and item numbers, and gives no points back to the types.
-- A removal clears the same things, and frees the pupil's place at once. Every request but `ENROLL`
-  then treats the name as one that was never enrolled.
-- `ENROLL` accepts a removed name at once, if there's room. The pupil is then as after a reset.
-  Their windows have run on and still count toward the quota, and their item numbers carry on, even
-  if the name has gone to a different child.
+
+**Windows**
+- Items are the same if they read the same, so `3 + 4` and `4 + 3` differ.
+- A window starts when the item is served, whether or not it's answered. `NEXT` drops an unanswered
+  item at no cost, but after `ERR wait` that item is still open.
+- The machine's date only says how long a stop lasted. So neither a change of date nor the machine's
+  sleeping ends a window while the server runs. A stop counts for as long as the date moved from the
+  shutdown, or after a crash from the last `NEXT`, to the next start. A wrong date upsets that:
+  - If it's set forward during a stop, or between the last item and a crash, windows end early.
+  - While it's behind the server's own clock, stops don't count. So after one lesson on a date
+    that's a year ahead, only running time counts for over a year.
+  - If it's behind at a start, and is put right during a run that serves no item, the correction is
+    taken off the time since the last item. A shorter stop than that isn't counted at all.
+
+**Starting afresh**
+- A reset, or a removal and return, also clears the pupil's counts of answers. The windows that
+  carry on still count toward their 1,000 items, even if the name has gone to a different child.
+  While they're removed, every request but `ENROLL` treats the name as one that was never enrolled.
 - A removed pupil's name and last item number are kept for good, unless they never had an item.
-  Their windows are dropped at the first removal, of anyone, once the last of them has ended.
-- An assignment is for 1 to 100 answers in one type, and is finished once that many are marked,
-  right or wrong. It then stays listed.
-- A pupil has at most one assignment in each type. `ASSIGN` replaces a finished one, and the new one
-  is their newest. It applies to all of its pupils or to none.
-- `NEXT` serves from the oldest unfinished assignment that has a free item, whatever the pupil's
-  level, and otherwise serves an ordinary item. Both share the windows, the numbers and the quota.
-- An answer counts only toward the assignment that its item was served for. `ASSIGN` and `UNASSIGN`
-  leave an open item open. If its assignment is removed, it's still marked as an assigned item, but
-  counts toward none, not even a new one in that type.
-- An answer to an assigned item leaves the pupil's overall counts and stake alone too. Their rating
-  and counts in that type move as usual.
+  Their windows are dropped together, at a removal of anyone, but only if all of them had ended by
+  the last `NEXT` or shutdown that moved the server's clock. A removal doesn't move it.
+
+**Assignments**
+- An assignment is finished once its count of answers are marked, right or wrong, and then stays
+  listed. A pupil has at most one in each type, so `ASSIGN` replaces a finished one.
+- Assigned and ordinary items share a pupil's windows, item numbers and limit of 1,000 items.
+- An answer to an assigned item leaves the pupil's overall stake alone. If its assignment has been
+  removed, it's still marked as an assigned item, so it doesn't move the step either.
+
+**Connections and memory**
 - A malformed request gets `ERR bad` even from a tablet that would be denied it.
-- A school holds 10,000 pupils, not counting those who have been removed. A pupil who has 1,000
-  items cooling down waits until one is free.
 - Tablets are trusted to name the pupil, so a signed-in tablet can act for any of them. It can learn
   and lower their rating, do their assignments, or use up their 1,000 items.
 - No connections are kept for teachers, so tablets that fill the server shut them out. With a hard
   limit of 1,024 open files, it holds 448 connections.
-- The machine needs the memory that README.md gives. Once the school takes 70% of it, every change
-  gets `ERR down`, and that doesn't mend by itself. Reports still work, but `PUPILS` and the whole
-  school's `ASSIGNMENTS` get `ERR down` if there's no room for the listing, beside any others that
-  are still being sent.
-- Once a teacher has signed in, any line of theirs may have 2,048 bytes. A sign-in line or a
-  tablet's may have 256. Neither counts the LF or CR LF at its end.
 - A connection is closed after 10 seconds of silence before it signs in, or an hour after. It's
   also closed if one line takes 30 seconds to arrive. A line with no end is never run.
-- The server won't start if a tablet's token is also a teacher's.
+- Once the school takes 70% of the limit on memory, every change gets `ERR down`, even `REMOVE`, and
+  that doesn't mend by itself. Reports still work, but `PUPILS` and the whole school's `ASSIGNMENTS`
+  get `ERR down` if there's no room for the listing, beside any others that are still being sent.
