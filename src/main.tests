@@ -6,55 +6,15 @@ import server/scenarios {
   write_bytes, write_bytes_until,
 }
 
+import ./scenes/scene {
+  answer_assigned, answer_wrongly, do_item, every_type, first_points, next_item, reconnect, send,
+  sign_in_tablet, sign_in_teacher, start_after, tablet_token, teacher_token, total_of_ratings,
+  with_ann, with_assigned_item, with_files, with_server,
+}
+
 import ./test_pupil
 
 with scenarios
-
-const teacher_token = "teacher-0123456789abcdef"
-const tablet_token = "tablet-0123456789abcdef"
-
-fn with_server(scene: fn()) { with_files([], scene) }
-
-fn with_files(files: [(Str, [u8])], scene: fn()) {
-  scenarios.run(
-    main,
-    settings: [
-      "--listen",
-      "127.0.0.1:8090",
-      "TEACHER_TOKENS=jones:{teacher_token}",
-      "TABLET_TOKENS=room-1:{tablet_token}",
-    ],
-    files: files,
-    scene,
-  )
-}
-
-// Sends a request on the named connection, which stays open. Returns the reply, which is empty if
-// there wasn't one.
-fn send(connection: Str, request: Str) -> Text {
-  write_bytes(connection, "{request}\n", 10s).bytes().utf8_lossy().trim_end()
-}
-
-fn sign_in_teacher(connection: Str) { expect send(connection, "TEACHER {teacher_token}") == "OK" }
-fn sign_in_tablet(connection: Str) { expect send(connection, "TABLET {tablet_token}") == "OK" }
-
-// Replaces the connections "teacher" and "tablet", which a restart may have broken.
-fn reconnect() {
-  for connection in ["teacher", "tablet"] { close(connection) }
-
-  sign_in_teacher("teacher")
-  sign_in_tablet("tablet")
-}
-
-// Runs a scene in which ann is enrolled.
-fn with_ann(scene: fn()) {
-  with_server(() => {
-    sign_in_teacher("teacher")
-    sign_in_tablet("tablet")
-    expect send("teacher", "ENROLL ann") == "OK"
-    scene()
-  })
-}
 
 // A new pupil suits add_to_20 and subtract_to_20, which have 180 items and a window of ten minutes,
 // and add_2_digit. Asks for 400 items, which is enough to use up the first two, and returns those.
@@ -474,12 +434,6 @@ fn have_lesson(edit last_seen_ms: Map<Text, Int>) {
   }
 }
 
-fn start_after(off: Duration) {
-  wait(off, jumps: 2)
-  start([])
-  reconnect()
-}
-
 test "however dates and stops are mixed, no item comes back early in real time" (events: Events) {
   set_time_limit(120s)
   with_ann(() => {
@@ -549,10 +503,6 @@ test "an answer is marked once, and only if it's for the pupil's last item" {
     expect send("tablet", "ANSWER ann 2 -1").starts_with("OK wrong {item.answer} -")
     expect send("tablet", "ANSWER ann 2 {item.answer}") == "ERR stale"
   })
-}
-
-fn total_of_ratings() -> Int {
-  ["PUPILS", "TYPES"].sum(request => test_pupil.ratings(send("teacher", request)).values().sum())
 }
 
 test "the pupil gains what the item's type loses" {
@@ -635,11 +585,6 @@ test "a teacher sees a pupil's ratings and weakest types" {
     expect send("teacher", "WEAKEST ann") == "OK 1\n{item.kind} {rating} 0 1"
     for request in ["RATINGS bo", "WEAKEST bo"] { expect send("teacher", request) == "ERR missing" }
   })
-}
-
-fn answer_wrongly(name: Str) {
-  item = test_pupil.read_item(send("tablet", "NEXT {name}"))
-  expect send("tablet", "ANSWER {name} {item.number} -1").starts_with("OK wrong")
 }
 
 test "a reset clears one pupil's ratings and open item, and no other rating" {
@@ -764,24 +709,6 @@ test "removing an assignment leaves the others in their order" {
     expect send("teacher", "ASSIGNMENTS") == "OK 2\nann add_to_20 5 0 0\nann add_to_10 5 0 0"
   })
 }
-
-// Asks for the pupil's next item, which has to have this number.
-fn next_item(name: Str, number: Int) -> test_pupil.SeenItem {
-  item = test_pupil.read_item(send("tablet", "NEXT {name}"))
-  expect item.number == number
-  item
-}
-
-// Answers an item that has to be marked as assigned, for a pupil who is still rated 2000.
-fn answer_assigned(name: Str, item: test_pupil.SeenItem, is_right: Bool) {
-  (given, verdict) = if is_right { (item.answer, "right") } else { (item.answer + 1, "wrong") }
-  expect send("tablet", "ANSWER {name} {item.number} {given}")
-    == "OK {verdict} {item.answer} 0 2000"
-}
-
-// The types that suit a new pupil, and the points that a first right answer wins in each.
-const first_points =
-  Map<Text, Int>.of_pairs([("add_to_20", 14), ("subtract_to_20", 23), ("add_2_digit", 35)])
 
 // Returns the type of ann's item 5, and cy's item 48, which is left open.
 fn practice_with_three_pupils() -> (Text, test_pupil.SeenItem) {
@@ -1022,15 +949,6 @@ fn enroll_all(names: [Text]) {
   }
 }
 
-// Runs a scene in which ann and bo have an assignment, and ann has its first item open.
-fn with_assigned_item(scene: fn(test_pupil.SeenItem)) {
-  with_ann(() => {
-    expect send("teacher", "ENROLL bo") == "OK"
-    expect send("teacher", "ASSIGN ann,bo tables_to_12 1") == "OK"
-    scene(next_item("ann", 1))
-  })
-}
-
 test "whatever fails, a change to assignments is all or nothing, and a confirmed one is kept" {
   with_assigned_item(item => {
     before = send("teacher", "ASSIGNMENTS")
@@ -1187,16 +1105,6 @@ test "an answer that races its pupil's removal and return is never taken for a n
     expect total_of_ratings() == total - change
   })
 }
-
-// Answers the pupil's next item, and gets it right if it's of one of these types. Returns its type.
-fn do_item(name: Str, known: [Text]) -> Text {
-  item = test_pupil.read_item(send("tablet", "NEXT {name}"))
-  (given, verdict) = if known.has(item.kind) { (item.answer, "right") } else { (-1, "wrong") }
-  expect send("tablet", "ANSWER {name} {item.number} {given}").starts_with("OK {verdict} ")
-  item.kind
-}
-
-fn every_type() -> List<Text> { test_pupil.ratings(send("teacher", "TYPES")).keys() }
 
 // The last build without steps saved these schools of 30 at a shutdown, and gave these reports. In
 // the first, they'd taken turns at 40 items, and got only add_to_10 right. In the second, each in
