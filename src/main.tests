@@ -3,13 +3,13 @@ import json
 import tasks
 import server/scenarios {
   checkpoint, close, kill, move_clock, power_loss, send_sigterm, set_disk_fault, start, wait,
-  write_bytes, write_bytes_until,
+  write_bytes,
 }
 
 import ./scenes/scene {
-  answer_assigned, answer_wrongly, do_item, every_type, first_points, next_item, reconnect, send,
-  sign_in_tablet, sign_in_teacher, start_after, tablet_token, teacher_token, total_of_ratings,
-  with_ann, with_assigned_item, with_files, with_server,
+  answer, ask_for_item, ask_for_items, do_item, every_type, first_points, next_item, no_points,
+  reconnect, send, send_batch, sign_in_tablet, sign_in_teacher, start_after, tablet_token,
+  teacher_token, total_of_ratings, with_ann, with_assigned_item, with_files, with_server,
 }
 
 import ./test_pupil
@@ -19,14 +19,7 @@ with scenarios
 // A new pupil suits add_to_20 and subtract_to_20, which have 180 items and a window of ten minutes,
 // and add_2_digit. Asks for 400 items, which is enough to use up the first two, and returns those.
 fn small_items(name: Str) -> List<Text> {
-  requests = "NEXT {name}\n".repeat(400)
-  reply =
-    write_bytes_until("tablet", requests, 60s, reply => reply.bytes().count(b => b == '\n') == 400)
-  text = reply.bytes().utf8_lossy()
-  expect text.lines().size == 400 and text.lines().all(line => line.starts_with("OK "))
-  text.lines()
-    .filter(line => line.contains("_to_20"))
-    .map(line => line.words().list()[3..].join(" "))
+  ask_for_items(name, 400).filter(item => item.kind.ends_with("_to_20")).map(item => item.question)
 }
 
 test "enrolled pupils are listed by name, and survive a power failure" {
@@ -139,7 +132,7 @@ test "a tablet can't make a teacher's requests" {
 
 test "a request that's denied changes nothing, and doesn't say whether the pupil exists" {
   with_ann(() => {
-    answer_wrongly("ann")
+    _ = do_item("ann", known: [])
     reports = ["PUPILS", "RATINGS ann"].map(request => send("teacher", request))
     for verb in ["ENROLL", "RESET", "REMOVE", "RATINGS", "WEAKEST"] {
       for name in ["ann", "bo"] { expect send("tablet", "{verb} {name}") == "ERR denied" }
@@ -155,7 +148,7 @@ test "a token is never logged or saved" {
     sign_in_teacher("teacher")
     sign_in_tablet("tablet")
     expect send("teacher", "ENROLL ann") == "OK"
-    answer_wrongly("ann")
+    _ = do_item("ann", known: [])
     expect send("tablet", "TEACHER {teacher_token}") == "ERR unknown"
     send_sigterm()
     for token in [teacher_token, tablet_token] {
@@ -187,7 +180,7 @@ test "a client that has signed in is closed after an hour of silence" {
 
 test "a request that's cut short isn't run, and one that stalls is closed after 30 seconds" {
   with_ann(() => {
-    answer_wrongly("ann")
+    _ = do_item("ann", known: [])
     report = send("teacher", "RATINGS ann")
     for name in ["dropped", "stalled"] {
       sign_in_teacher(name)
@@ -416,17 +409,9 @@ type Events = List<Event> where it.size <= 6
 
 // Checks some of ann's items against the real time at which she last had each.
 fn have_lesson(edit last_seen_ms: Map<Text, Int>) {
-  reply = write_bytes_until(
-    "tablet",
-    "NEXT ann\n".repeat(40),
-    60s,
-    reply => reply.bytes().count(b => b == '\n') == 40,
-  )
+  items = ask_for_items("ann", 40)
   now_ms = checkpoint().at
-  text = reply.bytes().utf8_lossy()
-  expect text.lines().size == 40
-  for line in text.lines() {
-    item = test_pupil.read_item(line)
+  for item in items {
     window = if item.kind == "add_2_digit" { 24h } else { 10m }
     if last_seen_ms.put(item.question, now_ms) is some(earlier) {
       expect now_ms - earlier >= window.ms()
@@ -474,9 +459,7 @@ test "two tablets that ask for one pupil at once get different items" {
 test "the type is picked at random among those that suit, and the item at random within it" {
   with_ann(() => {
     var counts = Map<Text, Int>(), first_items = Set<Text>()
-    for _ in 0..90 {
-      counts.increment(test_pupil.read_item(send("tablet", "NEXT ann")).kind)
-    }
+    for _ in 0..90 { counts.increment(ask_for_item("ann").kind) }
 
     expect counts.size == 3 and counts.all((_, count) => 15 <= count <= 45)
 
@@ -492,8 +475,8 @@ test "the type is picked at random among those that suit, and the item at random
 test "an answer is marked once, and only if it's for the pupil's last item" {
   with_ann(() => {
     expect send("tablet", "ANSWER ann 0 5") == "ERR stale"
-    dropped = test_pupil.read_item(send("tablet", "NEXT ann"))
-    item = test_pupil.read_item(send("tablet", "NEXT ann"))
+    dropped = ask_for_item("ann")
+    item = ask_for_item("ann")
     expect send("tablet", "ANSWER ann 1 {dropped.answer}") == "ERR stale"
     expect send("tablet", "ANSWER bo 2 {item.answer}") == "ERR missing"
     for given in ["five", "1.5", "9".repeat(20), ""] {
@@ -508,17 +491,14 @@ test "an answer is marked once, and only if it's for the pupil's last item" {
 test "the pupil gains what the item's type loses" {
   with_ann(() => {
     total = total_of_ratings()
-    item = test_pupil.read_item(send("tablet", "NEXT ann"))
-    (change, kind_rating) = match item.kind[..] {
-      "add_to_20" => (14, 1686)
-      "subtract_to_20" => (23, 1777)
-      else => (35, 1865)
-    }
+    item = ask_for_item("ann")
+    change = first_points[item.kind]
+    kind_rating = test_pupil.ratings(send("teacher", "TYPES"))[item.kind]
 
     expect send("tablet", "ANSWER ann 1 {item.answer}")
       == "OK right {item.answer} {change} {2000 + change}"
     expect send("teacher", "PUPILS") == "OK 1\nann {2000 + change}"
-    expect test_pupil.ratings(send("teacher", "TYPES"))[item.kind] == kind_rating
+    expect test_pupil.ratings(send("teacher", "TYPES"))[item.kind] == kind_rating - change
     expect total_of_ratings() == total
   })
 }
@@ -526,7 +506,7 @@ test "the pupil gains what the item's type loses" {
 test "when two tablets answer one item at once, only one answer counts" {
   with_ann(() => {
     sign_in_tablet("other")
-    request = "ANSWER ann 1 {test_pupil.read_item(send("tablet", "NEXT ann")).answer}"
+    request = "ANSWER ann 1 {ask_for_item("ann").answer}"
     replies =
       simulate(only: [], () => tasks.map(["tablet", "other"], name => send(name, request))).sorted()
     expect replies[0] == "ERR stale" and replies[1].starts_with("OK right")
@@ -537,7 +517,7 @@ test "when two tablets answer one item at once, only one answer counts" {
 test "whatever fails, an answer moves both ratings or neither, and a confirmed one is kept" {
   with_ann(() => {
     total = total_of_ratings()
-    request = "ANSWER ann 1 {test_pupil.read_item(send("tablet", "NEXT ann")).answer}"
+    request = "ANSWER ann 1 {ask_for_item("ann").answer}"
     reply = simulate(() => send("tablet", request))
 
     reconnect()
@@ -578,7 +558,7 @@ test "a teacher sees a pupil's ratings and weakest types" {
     expect send("teacher", "RATINGS ann") == "OK 1\noverall 2000 0 0"
     expect send("teacher", "WEAKEST ann") == "OK 0"
 
-    item = test_pupil.read_item(send("tablet", "NEXT ann"))
+    item = ask_for_item("ann")
     marked = send("tablet", "ANSWER ann 1 {item.answer + 1}")
     rating = marked.words().list()[4]
     expect send("teacher", "RATINGS ann") == "OK 2\noverall {rating} 0 1\n{item.kind} {rating} 0 1"
@@ -590,8 +570,8 @@ test "a teacher sees a pupil's ratings and weakest types" {
 test "a reset clears one pupil's ratings and open item, and no other rating" {
   with_ann(() => {
     expect send("teacher", "ENROLL bo") == "OK"
-    for name in ["ann", "bo"] { answer_wrongly(name) }
-    open = test_pupil.read_item(send("tablet", "NEXT ann"))
+    for name in ["ann", "bo"] { _ = do_item(name, known: []) }
+    open = ask_for_item("ann")
     others = ["TYPES", "RATINGS bo"].map(request => send("teacher", request))
 
     expect send("teacher", "RESET ann") == "OK"
@@ -610,8 +590,8 @@ test "a reset clears one pupil's ratings and open item, and no other rating" {
 
 test "every report is the same after a restart, from a snapshot or from the log" {
   with_ann(() => {
-    for _ in 0..5 { answer_wrongly("ann") }
-    open = test_pupil.read_item(send("tablet", "NEXT ann"))
+    for _ in 0..5 { _ = do_item("ann", known: []) }
+    open = ask_for_item("ann")
     requests = ["PUPILS", "TYPES", "RATINGS ann", "WEAKEST ann"]
     reports = requests.map(request => send("teacher", request))
 
@@ -625,7 +605,7 @@ test "every report is the same after a restart, from a snapshot or from the log"
 
 test "whatever fails, an enrollment or a reset is all or nothing, and a confirmed one is kept" {
   with_ann(() => {
-    answer_wrongly("ann")
+    _ = do_item("ann", known: [])
     (request, report) = each(("ENROLL bo", "RATINGS bo"), ("RESET ann", "RATINGS ann"))
     before = send("teacher", report)
     reply = simulate(() => send("teacher", request))
@@ -639,7 +619,7 @@ test "whatever fails, an enrollment or a reset is all or nothing, and a confirme
 test "a reset that races an answer leaves a fresh pupil, and the type moves only if it counted" {
   with_ann(() => {
     total = total_of_ratings()
-    item = test_pupil.read_item(send("tablet", "NEXT ann"))
+    item = ask_for_item("ann")
     requests = [("teacher", "RESET ann"), ("tablet", "ANSWER ann 1 {item.answer}")]
     replies =
       simulate(only: [], () => tasks.map(requests, ((name, request)) => send(name, request)))
@@ -719,7 +699,7 @@ fn practice_with_three_pupils() -> (Text, test_pupil.SeenItem) {
   for number in [1, 2] {
     item = next_item("ann", number)
     expect item.kind == "long_multiplication"
-    answer_assigned("ann", item, is_right: number == 1)
+    expect answer("ann", item, is_right: number == 1) == no_points
   }
 
   expect send("teacher", "ASSIGNMENTS")
@@ -732,7 +712,7 @@ fn practice_with_three_pupils() -> (Text, test_pupil.SeenItem) {
   third = next_item("ann", 4)
   expect dropped.kind == "long_multiplication" and third.kind == "long_multiplication"
   expect send("tablet", "ANSWER ann 3 {dropped.answer}") == "ERR stale"
-  answer_assigned("ann", third, is_right: true)
+  expect answer("ann", third, is_right: true) == no_points
   expect send("teacher", "ASSIGNMENTS ann") == "OK 1\nann long_multiplication 3 2 1"
   ordinary = next_item("ann", 5)
   expect first_points.has(ordinary.kind)
@@ -762,7 +742,7 @@ fn practice_with_three_pupils() -> (Text, test_pupil.SeenItem) {
   expect Set.of(sums.map(item => item.question)).size == 45
   division = next_item("cy", 46)
   expect division.kind == "short_division"
-  answer_assigned("cy", division, is_right: false)
+  expect answer("cy", division, is_right: false) == no_points
   expect first_points.has(next_item("cy", 47).kind)
   cys_lines = "OK 2\ncy add_to_10 100 0 0\ncy short_division 1 0 1"
   expect send("teacher", "ASSIGNMENTS cy") == cys_lines
@@ -772,7 +752,7 @@ fn practice_with_three_pupils() -> (Text, test_pupil.SeenItem) {
   expect withdrawn.kind == "long_multiplication"
   expect send("teacher", "UNASSIGN bob long_multiplication") == "OK"
   expect send("teacher", "ASSIGN bob long_multiplication 2") == "OK"
-  answer_assigned("bob", withdrawn, is_right: true)
+  expect answer("bob", withdrawn, is_right: true) == no_points
   expect send("teacher", "ASSIGNMENTS bob") == "OK 1\nbob long_multiplication 2 0 0"
   expect send("teacher", "RATINGS bob") == "OK 2\noverall 2000 0 0\nlong_multiplication 2096 1 0"
 
@@ -790,7 +770,7 @@ fn practice_with_three_pupils() -> (Text, test_pupil.SeenItem) {
   kill()
   start([])
   reconnect()
-  answer_assigned("bob", open, is_right: false)
+  expect answer("bob", open, is_right: false) == no_points
   expect send("teacher", "ASSIGNMENTS bob") == "OK 1\nbob long_multiplication 2 0 1"
   expect send("teacher", "ASSIGNMENTS ann") == anns_lines
   expect send("teacher", "ASSIGNMENTS cy") == cys_lines
@@ -898,8 +878,12 @@ fn follow_eves_step() {
   known = every_type()
 
   // Wrong answers take her down to the first step.
-  kinds =
-    List.filled_by(55, index => if index < 4 { do_item("eve", []) } else { do_item("eve", known) })
+  kinds = List.filled_by(55, index => if index < 4 {
+    do_item("eve", known: [])
+  } else {
+    do_item("eve", known)
+  })
+
   expect kinds[0] is "add_to_20" | "subtract_to_20" | "add_2_digit"
   expect kinds[3..5].all(kind => kind is "add_to_10" | "subtract_to_10")
 
@@ -911,7 +895,7 @@ fn follow_eves_step() {
   expect send("teacher", "RESET eve") == "OK"
   for _ in 0..2 { _ = do_item("eve", known) }
   expect send("teacher", "ASSIGN eve long_multiplication 2") == "OK"
-  for _ in 0..2 { expect do_item("eve", []) == "long_multiplication" }
+  for _ in 0..2 { expect do_item("eve", known: []) == "long_multiplication" }
   _ = next_item("eve", 60)
   for _ in 0..3 { _ = do_item("eve", known) }
   kill()
@@ -941,11 +925,7 @@ fn follow_a_class_of_beginners() {
 
 fn enroll_all(names: [Text]) {
   for batch in names.chunks(500) {
-    requests = batch.map(name => "ENROLL {name}\n").join("")
-    replies = "OK\n".repeat(batch.size)
-    expect write_bytes_until("teacher", requests, 60s, reply => reply.bytes().size >= replies.size)
-        .bytes()
-      == replies.bytes
+    expect send_batch("teacher", batch.map(name => "ENROLL {name}")).all(reply => reply == "OK")
   }
 }
 
@@ -979,7 +959,7 @@ test "after a restart, an open item counts toward its assignment unless that was
     if each(true, false) { send_sigterm() } else { power_loss() }
     start([])
     reconnect()
-    answer_assigned("ann", item, is_right: true)
+    expect answer("ann", item, is_right: true) == no_points
     expect send("teacher", "ASSIGNMENTS ann")
       == "OK 1\nann tables_to_12 1 {if is_replaced { 0 } else { 1 }} 0"
   })
@@ -1009,7 +989,7 @@ test "an answer that races the replacing of its assignment never counts toward t
     _ = simulate(
       only: [],
       () => tasks.all(
-        () => answer_assigned("ann", item, is_right: true),
+        () => { expect answer("ann", item, is_right: true) == no_points },
         () => {
           expect send("teacher", "UNASSIGN ann tables_to_12") == "OK"
           expect send("teacher", "ASSIGN ann tables_to_12 5") == "OK"
@@ -1044,8 +1024,8 @@ test "a removed pupil's windows outlast a restart, and their old item can't be a
 
 test "whatever fails, a removal is all or nothing, and a confirmed one is kept" {
   with_assigned_item(item => {
-    answer_assigned("ann", item, is_right: false)
-    answer_wrongly("ann")
+    expect answer("ann", item, is_right: false) == no_points
+    _ = do_item("ann", known: [])
     requests = ["PUPILS", "ASSIGNMENTS", "RATINGS ann", "WEAKEST ann", "TYPES"]
     before = requests.map(request => send("teacher", request))
     reply = simulate(() => send("teacher", "REMOVE ann"))
@@ -1162,11 +1142,7 @@ fn with_ann_about_to_move(scene: fn(test_pupil.SeenItem)) {
 
 // subtract_2_digit is next to that step, where it suits her rating, and is two from the first.
 fn has_ann_moved_up() -> Bool {
-  requests = "NEXT ann\n".repeat(40)
-  reply =
-    write_bytes_until("tablet", requests, 60s, reply => reply.bytes().count(b => b == '\n') == 40)
-  text = reply.bytes().utf8_lossy()
-  text.lines().map(line => test_pupil.read_item(line).kind).has("subtract_2_digit")
+  ask_for_items("ann", 40).any(item => item.kind == "subtract_2_digit")
 }
 
 test "whatever fails, an answer moves the step exactly when it counts" {

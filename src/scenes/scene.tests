@@ -1,5 +1,5 @@
 // What the scenes share. A scene runs the real main on a simulated network, disk and clock.
-import server/scenarios { close, start, wait, write_bytes }
+import server/scenarios { close, start, wait, write_bytes, write_bytes_until }
 import ../main
 import ../test_pupil { SeenItem }
 
@@ -47,6 +47,20 @@ pub fn send(connection: Str, request: Str) -> Text {
   write_bytes(connection, "{request}\n", 10s).bytes().utf8_lossy().trim_end()
 }
 
+// Sends requests without waiting between them, and returns their replies, which have a line each.
+pub fn send_batch(connection: Str, requests: [Text]) -> List<Text> {
+  received = write_bytes_until(
+    connection,
+    requests.map(request => "{request}\n").join(""),
+    60s,
+    so_far => so_far.bytes().count(byte => byte == '\n') >= requests.size,
+  )
+  text = received.bytes().utf8_lossy()
+  replies = text.split('\n').map(line => "{line}")
+  expect replies.size == requests.size + 1 and replies.last() == ""
+  replies[..requests.size]
+}
+
 pub fn sign_in_teacher(connection: Str) {
   expect send(connection, "TEACHER {teacher_token}") == "OK"
 }
@@ -67,30 +81,40 @@ pub fn start_after(off: Duration) {
   reconnect()
 }
 
+pub fn ask_for_item(name: Str) -> SeenItem { test_pupil.read_item(send("tablet", "NEXT {name}")) }
+
 // Asks for the pupil's next item, which has to have this number.
 pub fn next_item(name: Str, number: Int) -> SeenItem {
-  item = test_pupil.read_item(send("tablet", "NEXT {name}"))
+  item = ask_for_item(name)
   expect item.number == number
   item
 }
 
-pub fn answer_wrongly(name: Str) {
-  item = test_pupil.read_item(send("tablet", "NEXT {name}"))
-  expect send("tablet", "ANSWER {name} {item.number} -1").starts_with("OK wrong")
+// Asks for this many items in one batch, and answers none.
+pub fn ask_for_items(name: Str, count: Int) -> List<SeenItem> {
+  send_batch("tablet", List.filled(count, "NEXT {name}")).map(reply => test_pupil.read_item(reply))
 }
 
-// Answers an item that has to be marked as assigned, for a pupil who is still rated 2000.
-pub fn answer_assigned(name: Str, item: SeenItem, is_right: Bool) {
+// A pupil's change and their new rating.
+pub data Points { change: Int, rating: Int }
+
+// What an answer to an assigned item gets, if the pupil is still at their first rating.
+pub const no_points = Points { change: 0, rating: 2000 }
+
+// Answers an item, and checks how it's marked.
+pub fn answer(name: Str, item: SeenItem, is_right: Bool) -> Points {
   (given, verdict) = if is_right { (item.answer, "right") } else { (item.answer + 1, "wrong") }
-  expect send("tablet", "ANSWER {name} {item.number} {given}")
-    == "OK {verdict} {item.answer} 0 2000"
+  reply = send("tablet", "ANSWER {name} {item.number} {given}")
+  [_, _, _, change, rating] = reply.words().list() else panic("not marked: {reply}")
+  points = Points { change: test_pupil.number(change), rating: test_pupil.number(rating) }
+  expect reply == "OK {verdict} {item.answer} {points.change} {points.rating}"
+  points
 }
 
 // Answers the pupil's next item, and gets it right if it's of one of these types. Returns its type.
 pub fn do_item(name: Str, known: [Text]) -> Text {
-  item = test_pupil.read_item(send("tablet", "NEXT {name}"))
-  (given, verdict) = if known.has(item.kind) { (item.answer, "right") } else { (-1, "wrong") }
-  expect send("tablet", "ANSWER {name} {item.number} {given}").starts_with("OK {verdict} ")
+  item = ask_for_item(name)
+  _ = answer(name, item, is_right: known.has(item.kind))
   item.kind
 }
 
