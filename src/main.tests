@@ -7,9 +7,10 @@ import server/scenarios {
 }
 
 import ./scenes/scene {
-  answer, ask_for_item, ask_for_items, do_item, every_type, first_points, next_item, no_points,
-  reconnect, send, send_batch, sign_in_tablet, sign_in_teacher, start_after, tablet_token,
-  teacher_token, total_of_ratings, with_ann, with_assigned_item, with_files, with_server,
+  answer, ask_for_item, ask_for_items, connect, do_item, every_type, first_points, next_item,
+  no_points, reconnect, send, send_batch, sign_in_tablet, sign_in_teacher, restart, start_again,
+  Stop, tablet_token, teacher_token, total_of_ratings, with_ann, with_assigned_item, with_files,
+  with_server,
 }
 
 import ./test_pupil
@@ -22,17 +23,29 @@ fn small_items(name: Str) -> List<Text> {
   ask_for_items(name, 400).filter(item => item.kind.ends_with("_to_20")).map(item => item.question)
 }
 
+// Checks that none of ann's small items is back after nine minutes, and that all are after one
+// more. The server runs through each of those times, unless it's given a way to be stopped for it.
+fn expect_back_in_ten_minutes(served: [Text], first_nine: Stop? = none, tenth: Stop? = none) {
+  pass_time(9m, first_nine)
+  for _ in 0..20 { expect ask_for_item("ann").kind == "add_2_digit" }
+
+  pass_time(1m, tenth)
+  expect Set.of(small_items("ann")) == Set.of(served)
+}
+
+fn pass_time(time: Duration, stopped_by: Stop?) {
+  if stopped_by is some(stop) { restart(stop, off: time) } else { wait(time, jumps: 2) }
+}
+
 test "enrolled pupils are listed by name, and survive a power failure" {
   with_server(() => {
-    sign_in_teacher("before")
-    for name in ["bo", "ann"] { expect send("before", "ENROLL {name}") == "OK" }
-    expect send("before", "ENROLL ann") == "ERR exists"
-    expect send("before", "ENROLL Ann") == "ERR bad"
+    connect()
+    for name in ["bo", "ann"] { expect send("teacher", "ENROLL {name}") == "OK" }
+    expect send("teacher", "ENROLL ann") == "ERR exists"
+    expect send("teacher", "ENROLL Ann") == "ERR bad"
 
-    power_loss()
-    start([])
-    sign_in_teacher("after")
-    expect send("after", "PUPILS") == "OK 2\nann 2000\nbo 2000"
+    restart(:power_failure)
+    expect send("teacher", "PUPILS") == "OK 2\nann 2000\nbo 2000"
   })
 }
 
@@ -100,8 +113,7 @@ test "a shutdown ends, and loses nothing, even if the disk is full or slow" {
     expect checkpoint().at - since.at < 30_000
 
     set_disk_fault(:ok)
-    start([])
-    reconnect()
+    start_again()
     expect send("teacher", "PUPILS") == "OK 1\nann 2000"
   })
 }
@@ -145,8 +157,7 @@ test "a request that's denied changes nothing, and doesn't say whether the pupil
 test "a token is never logged or saved" {
   with_server(() => {
     since = checkpoint()
-    sign_in_teacher("teacher")
-    sign_in_tablet("tablet")
+    connect()
     expect send("teacher", "ENROLL ann") == "OK"
     _ = do_item("ann", known: [])
     expect send("tablet", "TEACHER {teacher_token}") == "ERR unknown"
@@ -196,12 +207,10 @@ test "a request that's cut short isn't run, and one that stalls is closed after 
 
 test "each data folder holds a school of its own" {
   with_ann(() => {
-    start(["--listen", "127.0.0.1:8090", "--data", "other"])
-    reconnect()
+    start_again(["--listen", "127.0.0.1:8090", "--data", "other"])
     expect send("teacher", "PUPILS") == "OK 0"
 
-    start(["--listen", "127.0.0.1:8090", "--data", "data"])
-    reconnect()
+    start_again(["--listen", "127.0.0.1:8090", "--data", "data"])
     expect send("teacher", "PUPILS") == "OK 1\nann 2000"
   })
 }
@@ -323,44 +332,29 @@ test "no upset brings an item back before its window ends, or keeps it away afte
     served = small_items("ann")
     expect served.size == 180 and Set.of(served).size == 180
 
-    upset = each(Upset.all)
-    match upset {
+    match each(Upset.all) {
       :reset => expect send("teacher", "RESET ann") == "OK"
       :removal => for verb in ["REMOVE", "ENROLL"] { expect send("teacher", "{verb} ann") == "OK" }
-      :shutdown => send_sigterm()
-      :kill => kill()
-      :power_failure => power_loss()
+      :shutdown => restart(:shutdown)
+      :kill => restart(:kill)
+      :power_failure => restart(:power_failure)
       :date_forward => move_clock(48h)
       :start_on_earlier_date => {
         send_sigterm()
         move_clock(-48h)
+        start_again()
       }
     }
 
-    if upset is not :reset | :removal | :date_forward { start([]) }
-    reconnect()
-    wait(9m, jumps: 2)
-    for _ in 0..20 { expect send("tablet", "NEXT ann").contains("add_2_digit") }
-
-    wait(1m, jumps: 2)
-    expect Set.of(small_items("ann")) == Set.of(served)
+    expect_back_in_ten_minutes(served)
   })
 }
 
 test "the time for which the server was stopped counts toward a window, and no more than that" {
   with_ann(() => {
     served = small_items("ann")
-    if each(true, false) { send_sigterm() } else { power_loss() }
-    wait(9m, jumps: 2)
-    start([])
-    reconnect()
-    for _ in 0..20 { expect send("tablet", "NEXT ann").contains("add_2_digit") }
-
-    send_sigterm()
-    wait(1m, jumps: 2)
-    start([])
-    reconnect()
-    expect Set.of(small_items("ann")) == Set.of(served)
+    stop = each(Stop.shutdown, :power_failure)
+    expect_back_in_ten_minutes(served, first_nine: stop, tenth: :shutdown)
   })
 }
 
@@ -369,14 +363,8 @@ test "a date that moved forward while the server ran doesn't end windows at the 
   with_ann(() => {
     move_clock(16h)
     served = small_items("ann")
-    if each(true, false) { send_sigterm() } else { power_loss() }
-    start([])
-    reconnect()
-    wait(9m, jumps: 2)
-    for _ in 0..20 { expect send("tablet", "NEXT ann").contains("add_2_digit") }
-
-    wait(1m, jumps: 2)
-    expect Set.of(small_items("ann")) == Set.of(served)
+    restart(each(:shutdown, :power_failure))
+    expect_back_in_ten_minutes(served)
   })
 }
 
@@ -385,14 +373,7 @@ test "a date that was set forward between the last item and a shutdown doesn't e
     served = small_items("ann")
     if each(true, false) { start([]) }  // Then this run serves no item.
     move_clock(16h)
-    send_sigterm()
-    wait(9m, jumps: 2)
-    start([])
-    reconnect()
-    for _ in 0..20 { expect send("tablet", "NEXT ann").contains("add_2_digit") }
-
-    wait(1m, jumps: 2)
-    expect Set.of(small_items("ann")) == Set.of(served)
+    expect_back_in_ten_minutes(served, first_nine: :shutdown)
   })
 }
 
@@ -429,15 +410,15 @@ test "however dates and stops are mixed, no item comes back early in real time" 
         :lesson => have_lesson(edit last_seen_ms)
         :lesson_then_power_failure(off_seconds) => {
           have_lesson(edit last_seen_ms)
-          power_loss()
-          start_after(1s * off_seconds)
+          restart(:power_failure, off: 1s * off_seconds)
         }
         :pause(seconds) => wait(1s * seconds, jumps: 2)
         :date_moves(forward, hours) => move_clock((if forward { 1h } else { -1h }) * hours)
         :shutdown(off_seconds, date_set_back_hours) => {
           send_sigterm()
           if date_set_back_hours is some(hours) { move_clock(-1h * hours) }
-          start_after(1s * off_seconds)
+          wait(1s * off_seconds, jumps: 2)
+          start_again()
         }
       }
     }
@@ -576,9 +557,7 @@ test "a reset clears one pupil's ratings and open item, and no other rating" {
 
     expect send("teacher", "RESET ann") == "OK"
     expect send("teacher", "RESET cy") == "ERR missing"
-    power_loss()
-    start([])
-    reconnect()
+    restart(:power_failure)
 
     expect send("teacher", "RATINGS ann") == "OK 1\noverall 2000 0 0"
     expect send("teacher", "WEAKEST ann") == "OK 0"
@@ -595,9 +574,7 @@ test "every report is the same after a restart, from a snapshot or from the log"
     requests = ["PUPILS", "TYPES", "RATINGS ann", "WEAKEST ann"]
     reports = requests.map(request => send("teacher", request))
 
-    if each(true, false) { send_sigterm() } else { power_loss() }
-    start([])
-    reconnect()
+    restart(each(:shutdown, :power_failure))
     expect requests.map(request => send("teacher", request)) == reports
     expect send("tablet", "ANSWER ann 6 {open.answer}").starts_with("OK right")
   })
@@ -767,9 +744,7 @@ fn practice_with_three_pupils() -> (Text, test_pupil.SeenItem) {
 
   // An assigned item that's open still counts after a kill.
   open = next_item("bob", 2)
-  kill()
-  start([])
-  reconnect()
+  restart(:kill)
   expect answer("bob", open, is_right: false) == no_points
   expect send("teacher", "ASSIGNMENTS bob") == "OK 1\nbob long_multiplication 2 0 1"
   expect send("teacher", "ASSIGNMENTS ann") == anns_lines
@@ -833,9 +808,7 @@ test "those pupils are then removed, through a kill, and others fill their place
     expect send("teacher", "TYPES") == types
     expect send("teacher", "PUPILS") == "OK 1\nbob 2000"
 
-    kill()
-    start([])
-    reconnect()
+    restart(:kill)
     expect send("teacher", "PUPILS") == "OK 1\nbob 2000"
     expect send("tablet", "NEXT ann") == "ERR missing"
     expect next_item("bob", 3).kind == "long_multiplication"
@@ -898,9 +871,7 @@ fn follow_eves_step() {
   for _ in 0..2 { expect do_item("eve", known: []) == "long_multiplication" }
   _ = next_item("eve", 60)
   for _ in 0..3 { _ = do_item("eve", known) }
-  kill()
-  start([])
-  reconnect()
+  restart(:kill)
   _ = do_item("eve", known)
   for number in 65..85 {
     expect next_item("eve", number).kind is "add_2_digit" | "subtract_2_digit" | "tables_to_5"
@@ -956,9 +927,7 @@ test "after a restart, an open item counts toward its assignment unless that was
       expect send("teacher", "ASSIGN ann tables_to_12 1") == "OK"
     }
 
-    if each(true, false) { send_sigterm() } else { power_loss() }
-    start([])
-    reconnect()
+    restart(each(:shutdown, :power_failure))
     expect answer("ann", item, is_right: true) == no_points
     expect send("teacher", "ASSIGNMENTS ann")
       == "OK 1\nann tables_to_12 1 {if is_replaced { 0 } else { 1 }} 0"
@@ -1006,19 +975,14 @@ test "a removed pupil's windows outlast a restart, and their old item can't be a
   with_ann(() => {
     served = small_items("ann")
     expect send("teacher", "REMOVE ann") == "OK"
-    if each(true, false) { send_sigterm() } else { power_loss() }
-    start([])
-    reconnect()
+    restart(each(:shutdown, :power_failure))
     expect send("teacher", "PUPILS") == "OK 0"
 
     expect send("teacher", "ENROLL ann") == "OK"
     expect send("tablet", "ANSWER ann 400 0") == "ERR stale"
-    wait(9m, jumps: 2)
     for number in 401..=420 { expect next_item("ann", number).kind == "add_2_digit" }
     expect send("tablet", "ANSWER ann 1 0") == "ERR stale"
-
-    wait(1m, jumps: 2)
-    expect Set.of(small_items("ann")) == Set.of(served)
+    expect_back_in_ten_minutes(served)
   })
 }
 
@@ -1095,8 +1059,7 @@ const spoiled_school = embed "old_schools/spoiled/"
 fn with_old_school(files: [(Str, [u8])], scene: fn()) {
   paths = files.map(((name, _)) => "data/{name}")
   with_files(List.filled_by(files.size, at => (paths[at][..], files[at].1)), () => {
-    sign_in_teacher("teacher")
-    sign_in_tablet("tablet")
+    connect()
     var requests: List<Text> = ["PUPILS", "TYPES", "ASSIGNMENTS"]
     for index in 0..30 {
       requests += ["RATINGS pupil-{index}", "WEAKEST pupil-{index}"]
@@ -1116,9 +1079,7 @@ test "a class that an earlier build left stuck starts at the first step, and mov
     }
 
     // The pupils aren't placed again.
-    if each(true, false) { send_sigterm() } else { kill() }
-    start([])
-    reconnect()
+    restart(each(:shutdown, :kill))
     for _ in 0..3 { _ = do_item("pupil-0", known) }
     expect do_item("pupil-0", known) is "subtract_to_10" | "add_to_20" | "subtract_to_20"
   })

@@ -1,5 +1,7 @@
 // What the scenes share. A scene runs the real main on a simulated network, disk and clock.
-import server/scenarios { close, start, wait, write_bytes, write_bytes_until }
+import server/scenarios {
+  close, kill, power_loss, send_sigterm, start, wait, write_bytes, write_bytes_until,
+}
 import ../main
 import ../test_pupil { SeenItem }
 
@@ -25,8 +27,7 @@ pub fn with_files(files: [(Str, [u8])], scene: fn()) {
 // Runs a scene in which ann is enrolled.
 pub fn with_ann(scene: fn()) {
   with_server(() => {
-    sign_in_teacher("teacher")
-    sign_in_tablet("tablet")
+    connect()
     expect send("teacher", "ENROLL ann") == "OK"
     scene()
   })
@@ -67,18 +68,37 @@ pub fn sign_in_teacher(connection: Str) {
 
 pub fn sign_in_tablet(connection: Str) { expect send(connection, "TABLET {tablet_token}") == "OK" }
 
-// Replaces the connections "teacher" and "tablet", which a restart may have broken.
-pub fn reconnect() {
-  for connection in ["teacher", "tablet"] { close(connection) }
-
+// Opens the connections "teacher" and "tablet", which most helpers use.
+pub fn connect() {
   sign_in_teacher("teacher")
   sign_in_tablet("tablet")
 }
 
-pub fn start_after(off: Duration) {
-  wait(off, jumps: 2)
-  start([])
+// Replaces those connections, which a restart may have broken.
+pub fn reconnect() {
+  for connection in ["teacher", "tablet"] { close(connection) }
+
+  connect()
+}
+
+// Starts the server with these changes to its settings, and reconnects.
+pub fn start_again(settings: [Text] = []) {
+  start(settings)
   reconnect()
+}
+
+pub type Stop = shutdown | kill | power_failure
+
+// Stops the server, leaves it off for this long, and starts it again.
+pub fn restart(stop: Stop, off: Duration = 0s) {
+  match stop {
+    :shutdown => send_sigterm()
+    :kill => kill()
+    :power_failure => power_loss()
+  }
+
+  wait(off, jumps: 2)
+  start_again()
 }
 
 pub fn ask_for_item(name: Str) -> SeenItem { test_pupil.read_item(send("tablet", "NEXT {name}")) }
