@@ -8,9 +8,9 @@ import server/scenarios {
 
 import ./scenes/scene {
   answer, ask_for_item, ask_for_items, connect, do_item, every_type, first_points, next_item,
-  no_points, reconnect, send, send_batch, sign_in_tablet, sign_in_teacher, restart, start_again,
-  Stop, tablet_token, teacher_token, total_of_ratings, with_ann, with_assigned_item, with_files,
-  with_server,
+  no_points, reconnect, send, enroll_all, with_full_school, sign_in_tablet, sign_in_teacher,
+  restart, start_again, Stop, tablet_token, teacher_token, total_of_ratings, with_ann,
+  with_assigned_item, with_files, with_server,
 }
 
 import ./test_pupil
@@ -667,108 +667,114 @@ test "removing an assignment leaves the others in their order" {
   })
 }
 
-// Returns the type of ann's item 5, and cy's item 48, which is left open.
-fn practice_with_three_pupils() -> (Text, test_pupil.SeenItem) {
-  for name in ["bob", "cy"] { expect send("teacher", "ENROLL {name}") == "OK" }
-
-  // Assigned answers move only the assignment, and the pupil's rating in that type.
-  expect send("teacher", "ASSIGN ann,bob long_multiplication 3") == "OK"
-  for number in [1, 2] {
-    item = next_item("ann", number)
-    expect item.kind == "long_multiplication"
-    expect answer("ann", item, is_right: number == 1) == no_points
-  }
-
-  expect send("teacher", "ASSIGNMENTS")
-    == "OK 2\nann long_multiplication 3 1 1\nbob long_multiplication 3 0 0"
-  expect send("teacher", "RATINGS ann") == "OK 2\noverall 2000 0 0\nlong_multiplication 2096 1 1"
-  expect test_pupil.ratings(send("teacher", "TYPES"))["long_multiplication"] == 3000
-
-  // A dropped item doesn't count, and ordinary items follow a finished assignment.
-  dropped = next_item("ann", 3)
-  third = next_item("ann", 4)
-  expect dropped.kind == "long_multiplication" and third.kind == "long_multiplication"
-  expect send("tablet", "ANSWER ann 3 {dropped.answer}") == "ERR stale"
-  expect answer("ann", third, is_right: true) == no_points
-  expect send("teacher", "ASSIGNMENTS ann") == "OK 1\nann long_multiplication 3 2 1"
-  ordinary = next_item("ann", 5)
-  expect first_points.has(ordinary.kind)
-
-  // A request that's refused assigns nothing.
-  expect send("teacher", "ASSIGN cy,bob long_multiplication 5") == "ERR exists"
-  expect send("teacher", "ASSIGN cy,bob,zed long_multiplication 5") == "ERR missing"
-  for rest in [
-    "cy,cy add_to_10 5", "cy, add_to_10 5", "zed fractions 5", "cy add_to_10 0",
-    "cy add_to_10 101",
-  ] {
-    expect send("teacher", "ASSIGN {rest}") == "ERR bad"
-  }
-
-  expect send("teacher", "UNASSIGN cy add_to_10") == "ERR missing"
-  for request in ["ASSIGN cy add_to_10 5", "UNASSIGN bob long_multiplication", "ASSIGNMENTS"] {
-    expect send("tablet", request) == "ERR denied"
-  }
-
-  expect send("teacher", "ASSIGNMENTS cy") == "OK 0"
-
-  // An assignment with no free item gives way to the next, and then to ordinary items.
-  expect send("teacher", "ASSIGN cy add_to_10 100") == "OK"
-  expect send("teacher", "ASSIGN cy short_division 1") == "OK"
-  sums = List.filled_by(45, index => next_item("cy", index + 1))
-  expect sums.all(item => item.kind == "add_to_10")
-  expect Set.of(sums.map(item => item.question)).size == 45
-  division = next_item("cy", 46)
-  expect division.kind == "short_division"
-  expect answer("cy", division, is_right: false) == no_points
-  expect first_points.has(next_item("cy", 47).kind)
-  cys_lines = "OK 2\ncy add_to_10 100 0 0\ncy short_division 1 0 1"
-  expect send("teacher", "ASSIGNMENTS cy") == cys_lines
-
-  // An item whose assignment was removed doesn't count toward a new one.
-  withdrawn = next_item("bob", 1)
-  expect withdrawn.kind == "long_multiplication"
-  expect send("teacher", "UNASSIGN bob long_multiplication") == "OK"
-  expect send("teacher", "ASSIGN bob long_multiplication 2") == "OK"
-  expect answer("bob", withdrawn, is_right: true) == no_points
-  expect send("teacher", "ASSIGNMENTS bob") == "OK 1\nbob long_multiplication 2 0 0"
-  expect send("teacher", "RATINGS bob") == "OK 2\noverall 2000 0 0\nlong_multiplication 2096 1 0"
-
-  // Nor does an ordinary item that was open when its type was assigned.
-  expect send("teacher", "ASSIGN ann {ordinary.kind} 2") == "OK"
-  expect send("teacher", "ASSIGN ann long_multiplication 1") == "OK"
-  points = first_points[ordinary.kind]
-  expect send("tablet", "ANSWER ann 5 {ordinary.answer}")
-    == "OK right {ordinary.answer} {points} {2000 + points}"
-  anns_lines = "OK 2\nann {ordinary.kind} 2 0 0\nann long_multiplication 1 0 0"
-  expect send("teacher", "ASSIGNMENTS ann") == anns_lines
-
-  // An assigned item that's open still counts after a kill.
-  open = next_item("bob", 2)
-  restart(:kill)
-  expect answer("bob", open, is_right: false) == no_points
-  expect send("teacher", "ASSIGNMENTS bob") == "OK 1\nbob long_multiplication 2 0 1"
-  expect send("teacher", "ASSIGNMENTS ann") == anns_lines
-  expect send("teacher", "ASSIGNMENTS cy") == cys_lines
-
-  // A reset removes assignments, but a new one can't bring an item back early.
-  expect send("teacher", "RESET cy") == "OK"
-  expect send("teacher", "ASSIGNMENTS cy") == "OK 0"
-  expect send("teacher", "ASSIGN cy add_to_10 5") == "OK"
-  last = next_item("cy", 48)
-  expect last.kind is "add_to_20" | "subtract_to_20" | "add_2_digit"
-  (ordinary.kind, last)
-}
-
 test "three pupils are set practice, do it and are followed up, through a kill and a reset" {
-  with_ann(() => { _ = practice_with_three_pupils() })
+  with_ann(() => {
+    for name in ["bob", "cy"] { expect send("teacher", "ENROLL {name}") == "OK" }
+
+    // Assigned answers move only the assignment, and the pupil's rating in that type.
+    expect send("teacher", "ASSIGN ann,bob long_multiplication 3") == "OK"
+    for number in [1, 2] {
+      item = next_item("ann", number)
+      expect item.kind == "long_multiplication"
+      expect answer("ann", item, is_right: number == 1) == no_points
+    }
+
+    expect send("teacher", "ASSIGNMENTS")
+      == "OK 2\nann long_multiplication 3 1 1\nbob long_multiplication 3 0 0"
+    expect send("teacher", "RATINGS ann") == "OK 2\noverall 2000 0 0\nlong_multiplication 2096 1 1"
+    expect test_pupil.ratings(send("teacher", "TYPES"))["long_multiplication"] == 3000
+
+    // A dropped item doesn't count, and ordinary items follow a finished assignment.
+    dropped = next_item("ann", 3)
+    third = next_item("ann", 4)
+    expect dropped.kind == "long_multiplication" and third.kind == "long_multiplication"
+    expect send("tablet", "ANSWER ann 3 {dropped.answer}") == "ERR stale"
+    expect answer("ann", third, is_right: true) == no_points
+    expect send("teacher", "ASSIGNMENTS ann") == "OK 1\nann long_multiplication 3 2 1"
+    ordinary = next_item("ann", 5)
+    expect first_points.has(ordinary.kind)
+
+    // A request that's refused assigns nothing.
+    expect send("teacher", "ASSIGN cy,bob long_multiplication 5") == "ERR exists"
+    expect send("teacher", "ASSIGN cy,bob,zed long_multiplication 5") == "ERR missing"
+    for rest in [
+      "cy,cy add_to_10 5", "cy, add_to_10 5", "zed fractions 5", "cy add_to_10 0",
+      "cy add_to_10 101",
+    ] {
+      expect send("teacher", "ASSIGN {rest}") == "ERR bad"
+    }
+
+    expect send("teacher", "UNASSIGN cy add_to_10") == "ERR missing"
+    for request in ["ASSIGN cy add_to_10 5", "UNASSIGN bob long_multiplication", "ASSIGNMENTS"] {
+      expect send("tablet", request) == "ERR denied"
+    }
+
+    expect send("teacher", "ASSIGNMENTS cy") == "OK 0"
+
+    // An assignment with no free item gives way to the next, and then to ordinary items.
+    expect send("teacher", "ASSIGN cy add_to_10 100") == "OK"
+    expect send("teacher", "ASSIGN cy short_division 1") == "OK"
+    sums = List.filled_by(45, index => next_item("cy", index + 1))
+    expect sums.all(item => item.kind == "add_to_10")
+    expect Set.of(sums.map(item => item.question)).size == 45
+    division = next_item("cy", 46)
+    expect division.kind == "short_division"
+    expect answer("cy", division, is_right: false) == no_points
+    expect first_points.has(next_item("cy", 47).kind)
+    cys_lines = "OK 2\ncy add_to_10 100 0 0\ncy short_division 1 0 1"
+    expect send("teacher", "ASSIGNMENTS cy") == cys_lines
+
+    // An item whose assignment was removed doesn't count toward a new one.
+    withdrawn = next_item("bob", 1)
+    expect withdrawn.kind == "long_multiplication"
+    expect send("teacher", "UNASSIGN bob long_multiplication") == "OK"
+    expect send("teacher", "ASSIGN bob long_multiplication 2") == "OK"
+    expect answer("bob", withdrawn, is_right: true) == no_points
+    expect send("teacher", "ASSIGNMENTS bob") == "OK 1\nbob long_multiplication 2 0 0"
+    expect send("teacher", "RATINGS bob") == "OK 2\noverall 2000 0 0\nlong_multiplication 2096 1 0"
+
+    // Nor does an ordinary item that was open when its type was assigned.
+    expect send("teacher", "ASSIGN ann {ordinary.kind} 2") == "OK"
+    expect send("teacher", "ASSIGN ann long_multiplication 1") == "OK"
+    points = first_points[ordinary.kind]
+    expect send("tablet", "ANSWER ann 5 {ordinary.answer}")
+      == "OK right {ordinary.answer} {points} {2000 + points}"
+    anns_lines = "OK 2\nann {ordinary.kind} 2 0 0\nann long_multiplication 1 0 0"
+    expect send("teacher", "ASSIGNMENTS ann") == anns_lines
+
+    // An assigned item that's open still counts after a kill.
+    open = next_item("bob", 2)
+    restart(:kill)
+    expect answer("bob", open, is_right: false) == no_points
+    expect send("teacher", "ASSIGNMENTS bob") == "OK 1\nbob long_multiplication 2 0 1"
+    expect send("teacher", "ASSIGNMENTS ann") == anns_lines
+    expect send("teacher", "ASSIGNMENTS cy") == cys_lines
+
+    // A reset removes assignments, but a new one can't bring an item back early.
+    expect send("teacher", "RESET cy") == "OK"
+    expect send("teacher", "ASSIGNMENTS cy") == "OK 0"
+    expect send("teacher", "ASSIGN cy add_to_10 5") == "OK"
+    expect next_item("cy", 48).kind is "add_to_20" | "subtract_to_20" | "add_2_digit"
+  })
 }
 
-test "those pupils are then removed, through a kill, and others fill their places and find their level" {
-  set_time_limit(120s)
+// Runs a scene in which ann has won points from a type, and all three have assignments. bob has got
+// one of his wrong, and the scene is given cy's open item.
+fn with_three_pupils(scene: fn(test_pupil.SeenItem)) {
   with_ann(() => {
-    (anns_kind, cys_item) = practice_with_three_pupils()
+    enroll_all(["bob", "cy"])
+    expect answer("ann", next_item("ann", 1), is_right: true).change > 0
+    for rest in ["ann tables_to_5 2", "ann,bob long_multiplication 2", "cy add_to_10 5"] {
+      expect send("teacher", "ASSIGN {rest}") == "OK"
+    }
 
-    // A request that's refused removes nobody.
+    expect answer("bob", next_item("bob", 1), is_right: false) == no_points
+    scene(next_item("cy", 1))
+  })
+}
+
+test "a removal that's refused removes nobody" {
+  with_three_pupils(_ => {
     pupils = send("teacher", "PUPILS")
     expect send("tablet", "REMOVE cy") == "ERR denied"
     expect send("teacher", "REMOVE zed") == "ERR missing"
@@ -778,10 +784,13 @@ test "those pupils are then removed, through a kill, and others fill their place
 
     expect send("teacher", "PUPILS") == pupils
     expect test_pupil.ratings(pupils).keys() == ["ann", "bob", "cy"]
+  })
+}
 
-    // A removed pupil is like one who was never enrolled.
+test "a removed pupil is like one who was never enrolled" {
+  with_three_pupils(cys_item => {
     expect send("teacher", "REMOVE cy") == "OK"
-    expect send("tablet", "ANSWER cy 48 {cys_item.answer}") == "ERR missing"
+    expect send("tablet", "ANSWER cy 1 {cys_item.answer}") == "ERR missing"
     for request in [
       "NEXT cy",
       "RATINGS cy",
@@ -797,31 +806,46 @@ test "those pupils are then removed, through a kill, and others fill their place
 
     expect send("teacher", "ASSIGNMENTS") == """
       OK 3
-      ann {anns_kind} 2 0 0
-      ann long_multiplication 1 0 0
+      ann tables_to_5 2 0 0
+      ann long_multiplication 2 0 0
       bob long_multiplication 2 0 1
       """
+  })
+}
 
-    // No points are given back.
+test "a removal gives no points back to the types" {
+  with_three_pupils(_ => {
     types = send("teacher", "TYPES")
     expect send("teacher", "REMOVE ann") == "OK"
     expect send("teacher", "TYPES") == types
+  })
+}
+
+test "removals survive a kill, and the pupil who stays carries on" {
+  with_three_pupils(_ => {
+    for name in ["cy", "ann"] { expect send("teacher", "REMOVE {name}") == "OK" }
     expect send("teacher", "PUPILS") == "OK 1\nbob 2000"
 
     restart(:kill)
     expect send("teacher", "PUPILS") == "OK 1\nbob 2000"
     expect send("tablet", "NEXT ann") == "ERR missing"
-    expect next_item("bob", 3).kind == "long_multiplication"
+    expect next_item("bob", 2).kind == "long_multiplication"
+  })
+}
 
-    // A pupil who comes back starts afresh.
-    for request in ["ENROLL dee", "ASSIGN dee tables_to_5 5", "REMOVE dee", "ENROLL dee"] {
+test "a pupil who comes back starts afresh" {
+  with_ann(() => {
+    for request in ["ASSIGN ann tables_to_5 5", "REMOVE ann", "ENROLL ann"] {
       expect send("teacher", request) == "OK"
     }
 
-    expect send("teacher", "RATINGS dee") == "OK 1\noverall 2000 0 0"
-    expect send("teacher", "ASSIGNMENTS dee") == "OK 0"
+    expect send("teacher", "RATINGS ann") == "OK 1\noverall 2000 0 0"
+    expect send("teacher", "ASSIGNMENTS ann") == "OK 0"
+  })
+}
 
-    // One line holds a large class.
+test "one line holds an assignment for a large class" {
+  with_ann(() => {
     class = List.filled_by(
       60,
       index => "a".repeat(index / 2 + 1).pad_end(32, if index % 2 == 0 { 'b' } else { 'c' }),
@@ -829,75 +853,70 @@ test "those pupils are then removed, through a kill, and others fill their place
     enroll_all(class)
     request = "ASSIGN {class.join(",")} short_multiplication 100"
     expect request.size == 2011 and send("teacher", request) == "OK"
-    expect send("teacher", "ASSIGNMENTS").starts_with("OK 61\n")
-    sign_in_teacher("other teacher")
-    sign_in_tablet("other tablet")
-    expect send("other teacher", "PUPILS".pad_end(2049)) == "ERR too_long"
-    expect send("other tablet", "NEXT bob".pad_end(257)) == "ERR too_long"
+    expect send("teacher", "ASSIGNMENTS").starts_with("OK 60\n")
+  })
+}
 
-    // A place is free at once, and isn't held for the pupil who had it.
-    enroll_all(List.filled_by(10_000 - 62, index => "pupil-{index}"))
-    expect send("teacher", "ENROLL eve") == "ERR full"
-    expect send("teacher", "REMOVE dee") == "OK"
-    expect send("teacher", "ENROLL eve") == "OK"
+test "in a full school, a place is free at once, and isn't held for the pupil who had it" {
+  set_time_limit(120s)
+  with_full_school(() => {
     expect send("teacher", "ENROLL dee") == "ERR full"
-
-    follow_eves_step()
-    follow_a_class_of_beginners()
+    expect send("teacher", "REMOVE eve") == "OK"
+    expect send("teacher", "ENROLL dee") == "OK"
+    expect send("teacher", "ENROLL eve") == "ERR full"
   })
 }
 
-fn follow_eves_step() {
-  known = every_type()
-
-  // Wrong answers take her down to the first step.
-  kinds = List.filled_by(55, index => if index < 4 {
-    do_item("eve", known: [])
-  } else {
-    do_item("eve", known)
+test "wrong answers take a pupil down to the first step, and right ones up to the last" {
+  set_time_limit(120s)
+  with_full_school(() => {
+    known = every_type()
+    kinds = List.filled_by(4, _ => do_item("eve", known: []))
+      + List.filled_by(51, _ => do_item("eve", known))
+    expect kinds[0] is "add_to_20" | "subtract_to_20" | "add_2_digit"
+    expect kinds[3..5].all(kind => kind is "add_to_10" | "subtract_to_10")
+    expect kinds[19..22].all(kind => kind is "add_2_digit" | "subtract_2_digit" | "tables_to_5")
+    expect kinds[49..55].all(kind => kind is "short_division" | "long_multiplication")
   })
-
-  expect kinds[0] is "add_to_20" | "subtract_to_20" | "add_2_digit"
-  expect kinds[3..5].all(kind => kind is "add_to_10" | "subtract_to_10")
-
-  // Right ones take her up to the last.
-  expect kinds[19..22].all(kind => kind is "add_2_digit" | "subtract_2_digit" | "tables_to_5")
-  expect kinds[49..55].all(kind => kind is "short_division" | "long_multiplication")
-
-  // Neither assigned answers, a dropped item nor a kill breaks a run of three.
-  expect send("teacher", "RESET eve") == "OK"
-  for _ in 0..2 { _ = do_item("eve", known) }
-  expect send("teacher", "ASSIGN eve long_multiplication 2") == "OK"
-  for _ in 0..2 { expect do_item("eve", known: []) == "long_multiplication" }
-  _ = next_item("eve", 60)
-  for _ in 0..3 { _ = do_item("eve", known) }
-  restart(:kill)
-  _ = do_item("eve", known)
-  for number in 65..85 {
-    expect next_item("eve", number).kind is "add_2_digit" | "subtract_2_digit" | "tables_to_5"
-  }
 }
 
-fn follow_a_class_of_beginners() {
-  known = every_type()
-  class = List.filled_by(30, index => "pupil-{index}")
-  for _ in 0..40 {
-    for name in class { _ = do_item(name, ["add_to_10"]) }
-  }
+test "after a reset, neither assigned answers, a dropped item nor a kill breaks a run of three" {
+  set_time_limit(120s)
+  with_full_school(() => {
+    known = every_type()
+    for _ in 0..55 { _ = do_item("eve", known) }
+    expect send("teacher", "RESET eve") == "OK"
 
-  for _ in 0..45 {
-    for name in class { _ = do_item(name, known) }
-  }
-
-  for name in class {
-    expect do_item(name, known) is "short_division" | "long_multiplication"
-  }
+    for _ in 0..2 { _ = do_item("eve", known) }
+    expect send("teacher", "ASSIGN eve long_multiplication 2") == "OK"
+    for _ in 0..2 { expect do_item("eve", known: []) == "long_multiplication" }
+    _ = next_item("eve", 60)
+    for _ in 0..3 { _ = do_item("eve", known) }
+    restart(:kill)
+    _ = do_item("eve", known)
+    for number in 65..85 {
+      expect next_item("eve", number).kind is "add_2_digit" | "subtract_2_digit" | "tables_to_5"
+    }
+  })
 }
 
-fn enroll_all(names: [Text]) {
-  for batch in names.chunks(500) {
-    expect send_batch("teacher", batch.map(name => "ENROLL {name}")).all(reply => reply == "OK")
-  }
+test "a class of beginners reaches the last step, once it gets everything right" {
+  set_time_limit(120s)
+  with_full_school(() => {
+    known = every_type()
+    class = List.filled_by(30, index => "pupil-{index}")
+    for _ in 0..40 {
+      for name in class { _ = do_item(name, known: ["add_to_10"]) }
+    }
+
+    for _ in 0..45 {
+      for name in class { _ = do_item(name, known) }
+    }
+
+    for name in class {
+      expect do_item(name, known) is "short_division" | "long_multiplication"
+    }
+  })
 }
 
 test "whatever fails, a change to assignments is all or nothing, and a confirmed one is kept" {

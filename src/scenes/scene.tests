@@ -33,6 +33,15 @@ pub fn with_ann(scene: fn()) {
   })
 }
 
+// Runs a scene in which the school has all of its 10,000 pupils: eve, pupil-0, pupil-1 and so on.
+pub fn with_full_school(scene: fn()) {
+  with_server(() => {
+    connect()
+    enroll_all(List.filled_by(9999, index => "pupil-{index}") + ["eve"])
+    scene()
+  })
+}
+
 // Runs a scene in which ann and bo have an assignment, and ann has its first item open.
 pub fn with_assigned_item(scene: fn(SeenItem)) {
   with_ann(() => {
@@ -49,7 +58,7 @@ pub fn send(connection: Str, request: Str) -> Text {
 }
 
 // Sends requests without waiting between them, and returns their replies, which have a line each.
-pub fn send_batch(connection: Str, requests: [Text]) -> List<Text> {
+fn send_batch(connection: Str, requests: [Text]) -> List<Text> {
   received = write_bytes_until(
     connection,
     requests.map(request => "{request}\n").join(""),
@@ -99,6 +108,12 @@ pub fn restart(stop: Stop, off: Duration = 0s) {
 
   wait(off, jumps: 2)
   start_again()
+}
+
+pub fn enroll_all(names: [Text]) {
+  for batch in names.chunks(500) {
+    expect send_batch("teacher", batch.map(name => "ENROLL {name}")).all(reply => reply == "OK")
+  }
 }
 
 pub fn ask_for_item(name: Str) -> SeenItem { test_pupil.read_item(send("tablet", "NEXT {name}")) }
