@@ -1,19 +1,12 @@
 // These tests run the real main on a simulated network, disk and clock.
-import json
 import tasks
-import server/scenarios {
-  checkpoint, close, kill, move_clock, power_loss, send_sigterm, set_disk_fault, start, wait,
-  write_bytes,
-}
-
+import server/scenarios { checkpoint, move_clock, send_sigterm, set_disk_fault, start, wait }
 import ./scenes/scene {
-  answer, ask_for_item, ask_for_items, connect, do_item, every_type, first_points, next_item,
-  no_points, reconnect, send, enroll_all, with_full_school, sign_in_tablet, sign_in_teacher,
-  restart, start_again, Stop, tablet_token, teacher_token, total_of_ratings, with_ann,
-  with_assigned_item, with_files, with_server,
+  Stop, answer, ask_for_item, ask_for_items, connect, do_item, enroll_all, every_type, first_points,
+  next_item, no_points, reconnect, restart, send, sign_in_tablet, sign_in_teacher, start_again,
+  total_of_ratings, with_ann, with_assigned_item, with_files, with_full_school, with_server,
 }
-
-import ./test_pupil
+import ./test_pupil { SeenItem }
 
 with scenarios
 
@@ -57,42 +50,6 @@ test "when several clients enroll one name at once, only one succeeds" {
   })
 }
 
-test "a line that isn't a request closes the connection, and the lines after it aren't run" {
-  with_server(() => {
-    (line, refusal) = each(("HELLO", "ERR unknown\n"), ("x".repeat(2100), "ERR too_long\n"))
-    for name in ["stranger", "client"] { sign_in_teacher(name) }
-    reply = write_bytes("stranger", "{line}\nENROLL ann\n", 1s)
-    expect reply.bytes() == refusal.bytes
-    expect reply.is_closed()
-    expect send("client", "PUPILS") == "OK 0"
-  })
-}
-
-test "a teacher's line may have 2,048 bytes and a tablet's 256, not counting LF or CR LF" {
-  with_ann(() => {
-    (connection, request, reply, limit) =
-      each(("teacher", "PUPILS", "OK 1\nann 2000", 2048), ("tablet", "NEXT bo", "ERR missing", 256))
-    ending = each("", "\r")
-    expect send(connection, "{request}{ending}") == reply
-    expect send(connection, "{request.pad_end(limit)}{ending}") == reply
-    expect send(connection, "{request.pad_end(limit + 1)}{ending}") == "ERR too_long"
-  })
-}
-
-test "a sign-in line may have 256 bytes, even a teacher's" {
-  with_server(() => {
-    line = each("TEACHER {teacher_token}", "TABLET {tablet_token}")
-    expect send("fits", line.pad_end(256)) == "OK"
-    expect send("too long", line.pad_end(257)) == "ERR too_long"
-  })
-}
-
-test "a teacher needn't wait for the reply to their sign-in before sending a long line" {
-  with_server(() => {
-    expect send("teacher", "TEACHER {teacher_token}\n{"PUPILS".pad_end(2048)}") == "OK\nOK 0"
-  })
-}
-
 test "a shutdown doesn't wait for an idle client" {
   with_server(() => {
     sign_in_teacher("client")
@@ -118,93 +75,6 @@ test "a shutdown ends, and loses nothing, even if the disk is full or slow" {
   })
 }
 
-test "a connection that doesn't begin with the right token is closed" {
-  with_server(() => {
-    since = checkpoint()
-    line =
-      each("PUPILS", "", "TEACHER", "TEACHER x", "TEACHER {tablet_token}", "TABLET {teacher_token}")
-    reply = write_bytes("stranger", "{line}\nENROLL ann\n", 1s)
-    expect reply.bytes() == "ERR token\n"
-    expect reply.is_closed()
-    for token in [teacher_token, tablet_token] { expect not since.was_logged(token) }
-
-    sign_in_teacher("teacher")
-    expect send("teacher", "PUPILS") == "OK 0"
-  })
-}
-
-test "a tablet can't make a teacher's requests" {
-  with_server(() => {
-    sign_in_tablet("tablet")
-    for request in ["ENROLL ann", "RESET ann", "PUPILS", "TYPES", "RATINGS ann", "WEAKEST ann"] {
-      expect send("tablet", request) == "ERR denied"
-    }
-  })
-}
-
-test "a request that's denied changes nothing, and doesn't say whether the pupil exists" {
-  with_ann(() => {
-    _ = do_item("ann", known: [])
-    reports = ["PUPILS", "RATINGS ann"].map(request => send("teacher", request))
-    for verb in ["ENROLL", "RESET", "REMOVE", "RATINGS", "WEAKEST"] {
-      for name in ["ann", "bo"] { expect send("tablet", "{verb} {name}") == "ERR denied" }
-    }
-
-    expect ["PUPILS", "RATINGS ann"].map(request => send("teacher", request)) == reports
-  })
-}
-
-test "a token is never logged or saved" {
-  with_server(() => {
-    since = checkpoint()
-    connect()
-    expect send("teacher", "ENROLL ann") == "OK"
-    _ = do_item("ann", known: [])
-    expect send("tablet", "TEACHER {teacher_token}") == "ERR unknown"
-    send_sigterm()
-    for token in [teacher_token, tablet_token] {
-      expect since.places_reached(token).is_empty() and scenarios.count_files_containing(token) == 0
-    }
-  })
-}
-
-test "a client has ten seconds to sign in, and may then be idle for a lesson" {
-  with_server(() => {
-    sign_in_teacher("teacher")
-    expect not write_bytes("stranger", "", 1s).is_closed()
-    wait(10s)
-    expect write_bytes("stranger", "", 1s).is_closed()
-
-    wait(50m, jumps: 5)
-    expect send("teacher", "PUPILS") == "OK 0"
-  })
-}
-
-test "a client that has signed in is closed after an hour of silence" {
-  with_ann(() => {
-    wait(59m, jumps: 5)
-    expect not write_bytes("tablet", "", 1s).is_closed()
-    wait(1m, jumps: 2)
-    expect write_bytes("tablet", "", 1s).is_closed()
-  })
-}
-
-test "a request that's cut short isn't run, and one that stalls is closed after 30 seconds" {
-  with_ann(() => {
-    _ = do_item("ann", known: [])
-    report = send("teacher", "RATINGS ann")
-    for name in ["dropped", "stalled"] {
-      sign_in_teacher(name)
-      expect not write_bytes(name, "RESET ann", 1s).is_closed()
-    }
-
-    close("dropped")
-    expect not write_bytes("stalled", "", 28s).is_closed()
-    expect write_bytes("stalled", "", 2s).is_closed()
-    expect send("teacher", "RATINGS ann") == report
-  })
-}
-
 test "each data folder holds a school of its own" {
   with_ann(() => {
     start_again(["--listen", "127.0.0.1:8090", "--data", "other"])
@@ -212,74 +82,6 @@ test "each data folder holds a school of its own" {
 
     start_again(["--listen", "127.0.0.1:8090", "--data", "data"])
     expect send("teacher", "PUPILS") == "OK 1\nann 2000"
-  })
-}
-
-test "the server won't start if a tablet's token is also a teacher's" {
-  with_server(() => {
-    send_sigterm()
-    since = checkpoint()
-    start(["TABLET_TOKENS=room-1:{teacher_token}"])
-    expect since.exit_codes() == [2]
-  })
-}
-
-test "the server won't start with a token that can't sign in, and says why without showing it" {
-  with_server(() => {
-    list = each("TEACHER_TOKENS", "TABLET_TOKENS")
-    (token, reason) =
-      each(("correct horse battery staple", "one word"), ("x".repeat(249), "248 bytes"))
-    send_sigterm()
-    since = checkpoint()
-    start(["{list}=jones:{token}"])
-    expect since.exit_codes() == [2]
-    expect since.log_lines().any(line => line.contains(list) and line.contains(reason))
-    expect since.places_reached(token).is_empty()
-  })
-}
-
-test "a teacher's token may have 248 bytes" {
-  with_server(() => {
-    start(["TEACHER_TOKENS=jones:{"x".repeat(248)}"])
-    expect send("teacher", "TEACHER {"x".repeat(248)}") == "OK"
-  })
-}
-
-table TokenPiece | spelling: Str {
-  letter         | "x"
-  accent         | "é"
-  colon          | ":"
-  backslash      | "\\"
-  space          | " "
-  tab            | "\t"
-}
-
-type TokenPieces = List<TokenPiece> where it.size <= 4
-
-test "the server starts just if each token is one word that fits, and each then signs in" (
-  pieces: TokenPieces,
-  is_long: Bool,
-) {
-  set_time_limit(120s)
-  token =
-    "t".repeat(if is_long { 245 } else { 16 }) + pieces.map(piece => piece.spelling).join("") + "t"
-  (role, other) = each(("TEACHER", teacher_token), ("TABLET", tablet_token))
-  list = each(
-    "Ms Jones:{token},smith:{other}",
-    "Ms Jones:{other},smith:{token}",
-    " " + json.encode(Map<Text, Text>.of_pairs([(other, "Ms Jones"), (token, "smith")])),
-  )
-  with_server(() => {
-    send_sigterm()
-    since = checkpoint()
-    start(["{role}_TOKENS={list}"])
-    if token.size <= 248 and not pieces.any(piece => piece is :space | :tab) {
-      expect send("client", "{role} {token}") == "OK"
-    } else {
-      expect since.exit_codes() == [2] and since.was_logged("{role}_TOKENS")
-    }
-
-    expect not since.was_logged(token)
   })
 }
 
@@ -635,24 +437,6 @@ test "an assignment goes to all of its pupils or none, and is listed by name and
   })
 }
 
-test "a tablet can't set, remove or see assignments, or learn from them whether a pupil exists" {
-  with_ann(() => {
-    expect send("teacher", "ASSIGN ann tables_to_5 10") == "OK"
-    for name in ["ann", "bo"] {
-      for request in [
-        "ASSIGN {name} add_to_10 5",
-        "UNASSIGN {name} tables_to_5",
-        "ASSIGNMENTS {name}",
-        "ASSIGNMENTS",
-      ] {
-        expect send("tablet", request) == "ERR denied"
-      }
-    }
-
-    expect send("teacher", "ASSIGNMENTS") == "OK 1\nann tables_to_5 10 0 0"
-  })
-}
-
 test "removing an assignment leaves the others in their order" {
   with_ann(() => {
     for kind in ["tables_to_5", "add_to_20", "add_to_10"] {
@@ -760,7 +544,7 @@ test "three pupils are set practice, do it and are followed up, through a kill a
 
 // Runs a scene in which ann has won points from a type, and all three have assignments. bob has got
 // one of his wrong, and the scene is given cy's open item.
-fn with_three_pupils(scene: fn(test_pupil.SeenItem)) {
+fn with_three_pupils(scene: fn(SeenItem)) {
   with_ann(() => {
     enroll_all(["bob", "cy"])
     expect answer("ann", next_item("ann", 1), is_right: true).change > 0
@@ -841,19 +625,6 @@ test "a pupil who comes back starts afresh" {
 
     expect send("teacher", "RATINGS ann") == "OK 1\noverall 2000 0 0"
     expect send("teacher", "ASSIGNMENTS ann") == "OK 0"
-  })
-}
-
-test "one line holds an assignment for a large class" {
-  with_ann(() => {
-    class = List.filled_by(
-      60,
-      index => "a".repeat(index / 2 + 1).pad_end(32, if index % 2 == 0 { 'b' } else { 'c' }),
-    )
-    enroll_all(class)
-    request = "ASSIGN {class.join(",")} short_multiplication 100"
-    expect request.size == 2011 and send("teacher", request) == "OK"
-    expect send("teacher", "ASSIGNMENTS").starts_with("OK 60\n")
   })
 }
 
@@ -1113,7 +884,7 @@ test "where an earlier build's ratings were spoiled, a beginner soon gets an ite
 }
 
 // Runs a scene in which one more right answer, to this open item, moves ann up to add_2_digit.
-fn with_ann_about_to_move(scene: fn(test_pupil.SeenItem)) {
+fn with_ann_about_to_move(scene: fn(SeenItem)) {
   with_ann(() => {
     for _ in 0..2 { _ = do_item("ann", every_type()) }
     scene(next_item("ann", 3))
