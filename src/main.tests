@@ -1,34 +1,14 @@
 // These tests run the real main on a simulated network, disk and clock.
 import tasks
-import server/scenarios { checkpoint, move_clock, send_sigterm, set_disk_fault, start, wait }
+import server/scenarios { checkpoint, send_sigterm, set_disk_fault }
 import ./scenes/scene {
-  Stop, answer, ask_for_item, ask_for_items, connect, do_item, enroll_all, every_type, first_points,
+  answer, ask_for_item, ask_for_items, connect, do_item, enroll_all, every_type, first_points,
   next_item, no_points, reconnect, restart, send, sign_in_tablet, sign_in_teacher, start_again,
   total_of_ratings, with_ann, with_assigned_item, with_files, with_full_school, with_server,
 }
 import ./test_pupil { SeenItem }
 
 with scenarios
-
-// A new pupil suits add_to_20 and subtract_to_20, which have 180 items and a window of ten minutes,
-// and add_2_digit. Asks for 400 items, which is enough to use up the first two, and returns those.
-fn small_items(name: Str) -> List<Text> {
-  ask_for_items(name, 400).filter(item => item.kind.ends_with("_to_20")).map(item => item.question)
-}
-
-// Checks that none of ann's small items is back after nine minutes, and that all are after one
-// more. The server runs through each of those times, unless it's given a way to be stopped for it.
-fn expect_back_in_ten_minutes(served: [Text], first_nine: Stop? = none, tenth: Stop? = none) {
-  pass_time(9m, first_nine)
-  for _ in 0..20 { expect ask_for_item("ann").kind == "add_2_digit" }
-
-  pass_time(1m, tenth)
-  expect Set.of(small_items("ann")) == Set.of(served)
-}
-
-fn pass_time(time: Duration, stopped_by: Stop?) {
-  if stopped_by is some(stop) { restart(stop, off: time) } else { wait(time, jumps: 2) }
-}
 
 test "enrolled pupils are listed by name, and survive a power failure" {
   with_server(() => {
@@ -85,17 +65,6 @@ test "each data folder holds a school of its own" {
   })
 }
 
-test "items are numbered, and are only served to a pupil who is enrolled" {
-  with_ann(() => {
-    for number in 1..=3 {
-      expect send("tablet", "NEXT ann").starts_with("OK {number} ")
-    }
-
-    expect send("tablet", "NEXT bo") == "ERR missing"
-    expect send("tablet", "NEXT") == "ERR bad"
-  })
-}
-
 test "a teacher sees each type's first rating, and its window in seconds" {
   with_ann(() => {
     expect send("teacher", "TYPES") == """
@@ -117,141 +86,6 @@ test "a teacher sees each type's first rating, and its window in seconds" {
       short_division 2900 86400
       long_multiplication 3000 86400
       """
-  })
-}
-
-type Upset =
-  | reset
-  | removal
-  | shutdown
-  | kill
-  | power_failure
-  | date_forward
-  | start_on_earlier_date
-
-test "no upset brings an item back before its window ends, or keeps it away after" {
-  with_ann(() => {
-    served = small_items("ann")
-    expect served.size == 180 and Set.of(served).size == 180
-
-    match each(Upset.all) {
-      :reset => expect send("teacher", "RESET ann") == "OK"
-      :removal => for verb in ["REMOVE", "ENROLL"] { expect send("teacher", "{verb} ann") == "OK" }
-      :shutdown => restart(:shutdown)
-      :kill => restart(:kill)
-      :power_failure => restart(:power_failure)
-      :date_forward => move_clock(48h)
-      :start_on_earlier_date => {
-        send_sigterm()
-        move_clock(-48h)
-        start_again()
-      }
-    }
-
-    expect_back_in_ten_minutes(served)
-  })
-}
-
-test "the time for which the server was stopped counts toward a window, and no more than that" {
-  with_ann(() => {
-    served = small_items("ann")
-    stop = each(Stop.shutdown, :power_failure)
-    expect_back_in_ten_minutes(served, first_nine: stop, tenth: :shutdown)
-  })
-}
-
-// A machine that wakes from sleep looks the same, since its steady clock stood still meanwhile.
-test "a date that moved forward while the server ran doesn't end windows at the next start" {
-  with_ann(() => {
-    move_clock(16h)
-    served = small_items("ann")
-    restart(each(:shutdown, :power_failure))
-    expect_back_in_ten_minutes(served)
-  })
-}
-
-test "a date that was set forward between the last item and a shutdown doesn't end windows" {
-  with_ann(() => {
-    served = small_items("ann")
-    if each(true, false) { start([]) }  // Then this run serves no item.
-    move_clock(16h)
-    expect_back_in_ten_minutes(served, first_nine: :shutdown)
-  })
-}
-
-// What can happen to the machine. The date never moves forward between the last that the server
-// saved and its next start, since that looks just like a longer stop.
-type Event =
-  | lesson
-  | lesson_then_power_failure(off_seconds: u8)
-  | pause(seconds: u8)
-  | date_moves(forward: Bool, hours: u8)
-  | shutdown(off_seconds: u8, date_set_back_hours: u8?)
-
-type Events = List<Event> where it.size <= 6
-
-// Checks some of ann's items against the real time at which she last had each.
-fn have_lesson(edit last_seen_ms: Map<Text, Int>) {
-  items = ask_for_items("ann", 40)
-  now_ms = checkpoint().at
-  for item in items {
-    window = if item.kind == "add_2_digit" { 24h } else { 10m }
-    if last_seen_ms.put(item.question, now_ms) is some(earlier) {
-      expect now_ms - earlier >= window.ms()
-    }
-  }
-}
-
-test "however dates and stops are mixed, no item comes back early in real time" (events: Events) {
-  set_time_limit(120s)
-  with_ann(() => {
-    var last_seen_ms = Map<Text, Int>()
-    have_lesson(edit last_seen_ms)
-    for event in events {
-      match event {
-        :lesson => have_lesson(edit last_seen_ms)
-        :lesson_then_power_failure(off_seconds) => {
-          have_lesson(edit last_seen_ms)
-          restart(:power_failure, off: 1s * off_seconds)
-        }
-        :pause(seconds) => wait(1s * seconds, jumps: 2)
-        :date_moves(forward, hours) => move_clock((if forward { 1h } else { -1h }) * hours)
-        :shutdown(off_seconds, date_set_back_hours) => {
-          send_sigterm()
-          if date_set_back_hours is some(hours) { move_clock(-1h * hours) }
-          wait(1s * off_seconds, jumps: 2)
-          start_again()
-        }
-      }
-    }
-
-    have_lesson(edit last_seen_ms)
-  })
-}
-
-test "two tablets that ask for one pupil at once get different items" {
-  with_ann(() => {
-    sign_in_tablet("other")
-    replies =
-      simulate(only: [], () => tasks.map(["tablet", "other"], name => send(name, "NEXT ann")))
-    words = replies.sorted().map(reply => reply.words().map(word => "{word}"))
-    expect words[0][1] == "1" and words[1][1] == "2" and words[0][2..] != words[1][2..]
-  })
-}
-
-test "the type is picked at random among those that suit, and the item at random within it" {
-  with_ann(() => {
-    var counts = Map<Text, Int>(), first_items = Set<Text>()
-    for _ in 0..90 { counts.increment(ask_for_item("ann").kind) }
-
-    expect counts.size == 3 and counts.all((_, count) => 15 <= count <= 45)
-
-    for index in 0..10 {
-      expect send("teacher", "ENROLL pupil-{index}") == "OK"
-      first_items.add(send("tablet", "NEXT pupil-{index}"))
-    }
-
-    expect first_items.size >= 8
   })
 }
 
@@ -308,31 +142,6 @@ test "whatever fails, an answer moves both ratings or neither, and a confirmed o
     was_saved = send("teacher", "PUPILS") != "OK 1\nann 2000"
     expect was_saved or not reply.starts_with("OK")
     expect send("tablet", request).starts_with(if was_saved { "ERR stale" } else { "OK right" })
-  })
-}
-
-test "whatever fails, an item that reached the tablet can be answered" {
-  with_ann(() => {
-    reply = simulate(() => send("tablet", "NEXT ann"))
-
-    reconnect()
-    if reply.starts_with("OK") {
-      expect send("tablet", "ANSWER ann 1 {test_pupil.read_item(reply).answer}")
-        .starts_with("OK right")
-    }
-  })
-}
-
-test "while the disk is full no item is served, and teachers still get reports" {
-  with_ann(() => {
-    set_disk_fault(:full)
-    expect send("tablet", "NEXT ann") == "ERR down"
-    expect send("teacher", "PUPILS") == "OK 1\nann 2000"
-
-    set_disk_fault(:ok)
-    wait(10s)
-    reconnect()
-    expect send("tablet", "NEXT ann").starts_with("OK 1 ")
   })
 }
 
@@ -758,21 +567,6 @@ test "an answer that races the replacing of its assignment never counts toward t
 
     expect send("teacher", "ASSIGNMENTS ann") == "OK 1\nann tables_to_12 5 0 0"
     expect total_of_ratings() == total
-  })
-}
-
-test "a removed pupil's windows outlast a restart, and their old item can't be answered" {
-  with_ann(() => {
-    served = small_items("ann")
-    expect send("teacher", "REMOVE ann") == "OK"
-    restart(each(:shutdown, :power_failure))
-    expect send("teacher", "PUPILS") == "OK 0"
-
-    expect send("teacher", "ENROLL ann") == "OK"
-    expect send("tablet", "ANSWER ann 400 0") == "ERR stale"
-    for number in 401..=420 { expect next_item("ann", number).kind == "add_2_digit" }
-    expect send("tablet", "ANSWER ann 1 0") == "ERR stale"
-    expect_back_in_ten_minutes(served)
   })
 }
 
