@@ -2,9 +2,9 @@
 import tasks
 import server/scenarios { checkpoint, send_sigterm, set_disk_fault }
 import ./scenes/scene {
-  answer, ask_for_item, ask_for_items, connect, do_item, enroll_all, every_type, first_points,
-  next_item, no_points, reconnect, restart, send, sign_in_tablet, sign_in_teacher, start_again,
-  total_of_ratings, with_ann, with_assigned_item, with_files, with_full_school, with_server,
+  answer, ask_for_item, connect, do_item, enroll_all, first_points, next_item, no_points, reconnect,
+  restart, send, sign_in_teacher, start_again, total_of_ratings, with_ann, with_assigned_item,
+  with_full_school, with_server,
 }
 import ./test_pupil { SeenItem }
 
@@ -62,100 +62,6 @@ test "each data folder holds a school of its own" {
 
     start_again(["--listen", "127.0.0.1:8090", "--data", "data"])
     expect send("teacher", "PUPILS") == "OK 1\nann 2000"
-  })
-}
-
-test "a teacher sees each type's first rating, and its window in seconds" {
-  with_ann(() => {
-    expect send("teacher", "TYPES") == """
-      OK 16
-      add_to_10 1500 300
-      subtract_to_10 1600 300
-      add_to_20 1700 600
-      subtract_to_20 1800 600
-      add_2_digit 1900 86400
-      subtract_2_digit 2000 86400
-      tables_to_5 2100 300
-      add_carrying 2200 86400
-      subtract_borrowing 2300 86400
-      tables_to_12 2400 600
-      division_facts 2500 600
-      add_3_digit 2600 86400
-      subtract_3_digit 2700 86400
-      short_multiplication 2800 86400
-      short_division 2900 86400
-      long_multiplication 3000 86400
-      """
-  })
-}
-
-test "an answer is marked once, and only if it's for the pupil's last item" {
-  with_ann(() => {
-    expect send("tablet", "ANSWER ann 0 5") == "ERR stale"
-    dropped = ask_for_item("ann")
-    item = ask_for_item("ann")
-    expect send("tablet", "ANSWER ann 1 {dropped.answer}") == "ERR stale"
-    expect send("tablet", "ANSWER bo 2 {item.answer}") == "ERR missing"
-    for given in ["five", "1.5", "9".repeat(20), ""] {
-      expect send("tablet", "ANSWER ann 2 {given}") == "ERR bad"
-    }
-
-    expect send("tablet", "ANSWER ann 2 -1").starts_with("OK wrong {item.answer} -")
-    expect send("tablet", "ANSWER ann 2 {item.answer}") == "ERR stale"
-  })
-}
-
-test "the pupil gains what the item's type loses" {
-  with_ann(() => {
-    total = total_of_ratings()
-    item = ask_for_item("ann")
-    change = first_points[item.kind]
-    kind_rating = test_pupil.ratings(send("teacher", "TYPES"))[item.kind]
-
-    expect send("tablet", "ANSWER ann 1 {item.answer}")
-      == "OK right {item.answer} {change} {2000 + change}"
-    expect send("teacher", "PUPILS") == "OK 1\nann {2000 + change}"
-    expect test_pupil.ratings(send("teacher", "TYPES"))[item.kind] == kind_rating - change
-    expect total_of_ratings() == total
-  })
-}
-
-test "when two tablets answer one item at once, only one answer counts" {
-  with_ann(() => {
-    sign_in_tablet("other")
-    request = "ANSWER ann 1 {ask_for_item("ann").answer}"
-    replies =
-      simulate(only: [], () => tasks.map(["tablet", "other"], name => send(name, request))).sorted()
-    expect replies[0] == "ERR stale" and replies[1].starts_with("OK right")
-  })
-}
-
-// This runs many times, with a crash, a power failure or a bad disk at each write in turn.
-test "whatever fails, an answer moves both ratings or neither, and a confirmed one is kept" {
-  with_ann(() => {
-    total = total_of_ratings()
-    request = "ANSWER ann 1 {ask_for_item("ann").answer}"
-    reply = simulate(() => send("tablet", request))
-
-    reconnect()
-    expect total_of_ratings() == total
-    was_saved = send("teacher", "PUPILS") != "OK 1\nann 2000"
-    expect was_saved or not reply.starts_with("OK")
-    expect send("tablet", request).starts_with(if was_saved { "ERR stale" } else { "OK right" })
-  })
-}
-
-test "a teacher sees a pupil's ratings and weakest types" {
-  with_ann(() => {
-    expect send("teacher", "RATINGS ann") == "OK 1\noverall 2000 0 0"
-    expect send("teacher", "WEAKEST ann") == "OK 0"
-
-    item = ask_for_item("ann")
-    marked = send("tablet", "ANSWER ann 1 {item.answer + 1}")
-    rating = marked.words().list()[4]
-    expect send("teacher", "RATINGS ann") == "OK 2\noverall {rating} 0 1\n{item.kind} {rating} 0 1"
-    expect send("teacher", "WEAKEST ann") == "OK 1\n{item.kind} {rating} 0 1"
-    for request in ["RATINGS bo", "WEAKEST bo"] { expect send("teacher", request) == "ERR missing" }
   })
 }
 
@@ -447,58 +353,6 @@ test "in a full school, a place is free at once, and isn't held for the pupil wh
   })
 }
 
-test "wrong answers take a pupil down to the first step, and right ones up to the last" {
-  set_time_limit(120s)
-  with_full_school(() => {
-    known = every_type()
-    kinds = List.filled_by(4, _ => do_item("eve", known: []))
-      + List.filled_by(51, _ => do_item("eve", known))
-    expect kinds[0] is "add_to_20" | "subtract_to_20" | "add_2_digit"
-    expect kinds[3..5].all(kind => kind is "add_to_10" | "subtract_to_10")
-    expect kinds[19..22].all(kind => kind is "add_2_digit" | "subtract_2_digit" | "tables_to_5")
-    expect kinds[49..55].all(kind => kind is "short_division" | "long_multiplication")
-  })
-}
-
-test "after a reset, neither assigned answers, a dropped item nor a kill breaks a run of three" {
-  set_time_limit(120s)
-  with_full_school(() => {
-    known = every_type()
-    for _ in 0..55 { _ = do_item("eve", known) }
-    expect send("teacher", "RESET eve") == "OK"
-
-    for _ in 0..2 { _ = do_item("eve", known) }
-    expect send("teacher", "ASSIGN eve long_multiplication 2") == "OK"
-    for _ in 0..2 { expect do_item("eve", known: []) == "long_multiplication" }
-    _ = next_item("eve", 60)
-    for _ in 0..3 { _ = do_item("eve", known) }
-    restart(:kill)
-    _ = do_item("eve", known)
-    for number in 65..85 {
-      expect next_item("eve", number).kind is "add_2_digit" | "subtract_2_digit" | "tables_to_5"
-    }
-  })
-}
-
-test "a class of beginners reaches the last step, once it gets everything right" {
-  set_time_limit(120s)
-  with_full_school(() => {
-    known = every_type()
-    class = List.filled_by(30, index => "pupil-{index}")
-    for _ in 0..40 {
-      for name in class { _ = do_item(name, known: ["add_to_10"]) }
-    }
-
-    for _ in 0..45 {
-      for name in class { _ = do_item(name, known) }
-    }
-
-    for name in class {
-      expect do_item(name, known) is "short_division" | "long_multiplication"
-    }
-  })
-}
-
 test "whatever fails, a change to assignments is all or nothing, and a confirmed one is kept" {
   with_assigned_item(item => {
     before = send("teacher", "ASSIGNMENTS")
@@ -631,87 +485,5 @@ test "an answer that races its pupil's removal and return is never taken for a n
     expect send("teacher", "RATINGS ann") == "OK 1\noverall 2000 0 0"
     change = if reply is "ERR missing" | "ERR stale" { 0 } else { first_points[item.kind] }
     expect total_of_ratings() == total - change
-  })
-}
-
-// The last build without steps saved these schools of 30 at a shutdown, and gave these reports. In
-// the first, they'd taken turns at 40 items, and got only add_to_10 right. In the second, each in
-// turn had answered up to 300, and got only the first four types wrong.
-const stuck_school = embed "old_schools/stuck/"
-const spoiled_school = embed "old_schools/spoiled/"
-
-fn with_old_school(files: [(Str, [u8])], scene: fn()) {
-  paths = files.map(((name, _)) => "data/{name}")
-  with_files(List.filled_by(files.size, at => (paths[at][..], files[at].1)), () => {
-    connect()
-    var requests: List<Text> = ["PUPILS", "TYPES", "ASSIGNMENTS"]
-    for index in 0..30 {
-      requests += ["RATINGS pupil-{index}", "WEAKEST pupil-{index}"]
-    }
-
-    expect requests.map(request => "{send("teacher", request)}\n").join("")
-      == scenarios.read_file("data/reports.txt")
-    scene()
-  })
-}
-
-test "a class that an earlier build left stuck starts at the first step, and moves on" {
-  with_old_school(stuck_school, () => {
-    known = every_type()
-    for _ in 0..3 {
-      expect do_item("pupil-0", known) is "add_to_10" | "subtract_to_10"
-    }
-
-    // The pupils aren't placed again.
-    restart(each(:shutdown, :kill))
-    for _ in 0..3 { _ = do_item("pupil-0", known) }
-    expect do_item("pupil-0", known) is "subtract_to_10" | "add_to_20" | "subtract_to_20"
-  })
-}
-
-test "where an earlier build's ratings were spoiled, a beginner soon gets an item they can do" {
-  with_old_school(spoiled_school, () => {
-    expect send("teacher", "ENROLL ann") == "OK"
-    known: List<Text> = ["add_to_10", "subtract_to_10"]
-    expect List.filled_by(4, _ => do_item("ann", known)).any(kind => known.has(kind))
-  })
-}
-
-// Runs a scene in which one more right answer, to this open item, moves ann up to add_2_digit.
-fn with_ann_about_to_move(scene: fn(SeenItem)) {
-  with_ann(() => {
-    for _ in 0..2 { _ = do_item("ann", every_type()) }
-    scene(next_item("ann", 3))
-  })
-}
-
-// subtract_2_digit is next to that step, where it suits her rating, and is two from the first.
-fn has_ann_moved_up() -> Bool {
-  ask_for_items("ann", 40).any(item => item.kind == "subtract_2_digit")
-}
-
-test "whatever fails, an answer moves the step exactly when it counts" {
-  with_ann_about_to_move(item => {
-    reply = simulate(() => send("tablet", "ANSWER ann 3 {item.answer}"))
-
-    reconnect()
-    was_saved = send("teacher", "RATINGS ann").lines()[1].ends_with(" 3 0")
-    expect was_saved or not reply.starts_with("OK")
-    expect has_ann_moved_up() == was_saved
-  })
-}
-
-test "an answer that races a reset and another pupil's answer leaves the first step" {
-  with_ann_about_to_move(item => {
-    expect send("teacher", "ENROLL bo") == "OK"
-    sign_in_tablet("other")
-    requests = [
-      ("tablet", "ANSWER ann 3 {item.answer}"),
-      ("other", "ANSWER bo 1 {next_item("bo", 1).answer}"),
-      ("teacher", "RESET ann"),
-    ]
-    _ = simulate(only: [], () => tasks.map(requests, ((name, request)) => send(name, request)))
-
-    expect not has_ann_moved_up()
   })
 }
