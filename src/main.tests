@@ -1,34 +1,10 @@
-// These tests run the real main on a simulated network, disk and clock.
-import tasks
+// Stopping and starting the server, and its data folder. The scenes for each rule are in scenes/.
 import server/scenarios { checkpoint, send_sigterm, set_disk_fault }
 import ./scenes/scene {
-  answer, ask_for_item, connect, do_item, enroll_all, first_points, next_item, no_points, reconnect,
-  restart, send, sign_in_teacher, start_again, total_of_ratings, with_ann, with_assigned_item,
-  with_full_school, with_server,
+  ask_for_item, do_item, restart, send, sign_in_teacher, start_again, with_ann, with_server,
 }
-import ./test_pupil { SeenItem }
 
 with scenarios
-
-test "enrolled pupils are listed by name, and survive a power failure" {
-  with_server(() => {
-    connect()
-    for name in ["bo", "ann"] { expect send("teacher", "ENROLL {name}") == "OK" }
-    expect send("teacher", "ENROLL ann") == "ERR exists"
-    expect send("teacher", "ENROLL Ann") == "ERR bad"
-
-    restart(:power_failure)
-    expect send("teacher", "PUPILS") == "OK 2\nann 2000\nbo 2000"
-  })
-}
-
-test "when several clients enroll one name at once, only one succeeds" {
-  with_server(() => {
-    for i in 0..3 { sign_in_teacher("client-{i}") }
-    replies = simulate(only: [], () => tasks.map_index(3, i => send("client-{i}", "ENROLL ann")))
-    expect replies.sorted() == ["ERR exists", "ERR exists", "OK"]
-  })
-}
 
 test "a shutdown doesn't wait for an idle client" {
   with_server(() => {
@@ -65,25 +41,6 @@ test "each data folder holds a school of its own" {
   })
 }
 
-test "a reset clears one pupil's ratings and open item, and no other rating" {
-  with_ann(() => {
-    expect send("teacher", "ENROLL bo") == "OK"
-    for name in ["ann", "bo"] { _ = do_item(name, known: []) }
-    open = ask_for_item("ann")
-    others = ["TYPES", "RATINGS bo"].map(request => send("teacher", request))
-
-    expect send("teacher", "RESET ann") == "OK"
-    expect send("teacher", "RESET cy") == "ERR missing"
-    restart(:power_failure)
-
-    expect send("teacher", "RATINGS ann") == "OK 1\noverall 2000 0 0"
-    expect send("teacher", "WEAKEST ann") == "OK 0"
-    expect ["TYPES", "RATINGS bo"].map(request => send("teacher", request)) == others
-    expect send("tablet", "ANSWER ann 2 {open.answer}") == "ERR stale"
-    expect send("tablet", "NEXT ann").starts_with("OK 3 ")
-  })
-}
-
 test "every report is the same after a restart, from a snapshot or from the log" {
   with_ann(() => {
     for _ in 0..5 { _ = do_item("ann", known: []) }
@@ -94,198 +51,5 @@ test "every report is the same after a restart, from a snapshot or from the log"
     restart(each(:shutdown, :power_failure))
     expect requests.map(request => send("teacher", request)) == reports
     expect send("tablet", "ANSWER ann 6 {open.answer}").starts_with("OK right")
-  })
-}
-
-test "whatever fails, an enrollment or a reset is all or nothing, and a confirmed one is kept" {
-  with_ann(() => {
-    _ = do_item("ann", known: [])
-    (request, report) = each(("ENROLL bo", "RATINGS bo"), ("RESET ann", "RATINGS ann"))
-    before = send("teacher", report)
-    reply = simulate(() => send("teacher", request))
-
-    reconnect()
-    after = send("teacher", report)
-    expect after == "OK 1\noverall 2000 0 0" or (after == before and reply != "OK")
-  })
-}
-
-test "a reset that races an answer leaves a fresh pupil, and the type moves only if it counted" {
-  with_ann(() => {
-    total = total_of_ratings()
-    item = ask_for_item("ann")
-    requests = [("teacher", "RESET ann"), ("tablet", "ANSWER ann 1 {item.answer}")]
-    replies =
-      simulate(only: [], () => tasks.map(requests, ((name, request)) => send(name, request)))
-
-    expect replies[0] == "OK"
-    expect send("teacher", "RATINGS ann") == "OK 1\noverall 2000 0 0"
-    change = if replies[1] == "ERR stale" {
-      0
-    } else {
-      test_pupil.number(replies[1].words().list()[3])
-    }
-
-    expect total_of_ratings() == total - change
-  })
-}
-
-// Runs a scene in which ann has won points from a type, and all three have assignments. bob has got
-// one of his wrong, and the scene is given cy's open item.
-fn with_three_pupils(scene: fn(SeenItem)) {
-  with_ann(() => {
-    enroll_all(["bob", "cy"])
-    expect answer("ann", next_item("ann", 1), is_right: true).change > 0
-    for rest in ["ann tables_to_5 2", "ann,bob long_multiplication 2", "cy add_to_10 5"] {
-      expect send("teacher", "ASSIGN {rest}") == "OK"
-    }
-
-    expect answer("bob", next_item("bob", 1), is_right: false) == no_points
-    scene(next_item("cy", 1))
-  })
-}
-
-test "a removal that's refused removes nobody" {
-  with_three_pupils(_ => {
-    pupils = send("teacher", "PUPILS")
-    expect send("tablet", "REMOVE cy") == "ERR denied"
-    expect send("teacher", "REMOVE zed") == "ERR missing"
-    for request in ["REMOVE", "REMOVE Cy", "REMOVE bob,cy", "REMOVE bob cy"] {
-      expect send("teacher", request) == "ERR bad"
-    }
-
-    expect send("teacher", "PUPILS") == pupils
-    expect test_pupil.ratings(pupils).keys() == ["ann", "bob", "cy"]
-  })
-}
-
-test "a removed pupil is like one who was never enrolled" {
-  with_three_pupils(cys_item => {
-    expect send("teacher", "REMOVE cy") == "OK"
-    expect send("tablet", "ANSWER cy 1 {cys_item.answer}") == "ERR missing"
-    for request in [
-      "NEXT cy",
-      "RATINGS cy",
-      "WEAKEST cy",
-      "RESET cy",
-      "ASSIGNMENTS cy",
-      "UNASSIGN cy add_to_10",
-      "ASSIGN bob,cy add_to_20 5",
-      "REMOVE cy",
-    ] {
-      expect send("teacher", request) == "ERR missing"
-    }
-
-    expect send("teacher", "ASSIGNMENTS") == """
-      OK 3
-      ann tables_to_5 2 0 0
-      ann long_multiplication 2 0 0
-      bob long_multiplication 2 0 1
-      """
-  })
-}
-
-test "a removal gives no points back to the types" {
-  with_three_pupils(_ => {
-    types = send("teacher", "TYPES")
-    expect send("teacher", "REMOVE ann") == "OK"
-    expect send("teacher", "TYPES") == types
-  })
-}
-
-test "removals survive a kill, and the pupil who stays carries on" {
-  with_three_pupils(_ => {
-    for name in ["cy", "ann"] { expect send("teacher", "REMOVE {name}") == "OK" }
-    expect send("teacher", "PUPILS") == "OK 1\nbob 2000"
-
-    restart(:kill)
-    expect send("teacher", "PUPILS") == "OK 1\nbob 2000"
-    expect send("tablet", "NEXT ann") == "ERR missing"
-    expect next_item("bob", 2).kind == "long_multiplication"
-  })
-}
-
-test "a pupil who comes back starts afresh" {
-  with_ann(() => {
-    for request in ["ASSIGN ann tables_to_5 5", "REMOVE ann", "ENROLL ann"] {
-      expect send("teacher", request) == "OK"
-    }
-
-    expect send("teacher", "RATINGS ann") == "OK 1\noverall 2000 0 0"
-    expect send("teacher", "ASSIGNMENTS ann") == "OK 0"
-  })
-}
-
-test "in a full school, a place is free at once, and isn't held for the pupil who had it" {
-  set_time_limit(120s)
-  with_full_school(() => {
-    expect send("teacher", "ENROLL dee") == "ERR full"
-    expect send("teacher", "REMOVE eve") == "OK"
-    expect send("teacher", "ENROLL dee") == "OK"
-    expect send("teacher", "ENROLL eve") == "ERR full"
-  })
-}
-
-test "whatever fails, a removal is all or nothing, and a confirmed one is kept" {
-  with_assigned_item(item => {
-    expect answer("ann", item, is_right: false) == no_points
-    _ = do_item("ann", known: [])
-    requests = ["PUPILS", "ASSIGNMENTS", "RATINGS ann", "WEAKEST ann", "TYPES"]
-    before = requests.map(request => send("teacher", request))
-    reply = simulate(() => send("teacher", "REMOVE ann"))
-
-    reconnect()
-    after = requests.map(request => send("teacher", request))
-    removed: List<Text> = [
-      "OK 1\nbo 2000",
-      "OK 1\nbo tables_to_12 1 0 0",
-      "ERR missing",
-      "ERR missing",
-      before[4],
-    ]
-    expect after == removed or (after == before and reply != "OK")
-
-    expect send("teacher", "ENROLL ann") == if after == removed { "OK" } else { "ERR exists" }
-    _ = next_item("ann", 3)
-  })
-}
-
-test "when two teachers remove a pupil while a third assigns to them, each is all or nothing" {
-  with_ann(() => {
-    expect send("teacher", "ENROLL bo") == "OK"
-    for name in ["second", "third"] { sign_in_teacher(name) }
-    requests = [
-      ("teacher", "REMOVE ann"),
-      ("second", "REMOVE ann"),
-      ("third", "ASSIGN bo,ann add_to_10 1"),
-    ]
-    replies =
-      simulate(only: [], () => tasks.map(requests, ((name, request)) => send(name, request)))
-
-    expect replies[..2].sorted() == ["ERR missing", "OK"]
-    expect replies[2] is "OK" | "ERR missing"
-    expect send("teacher", "ASSIGNMENTS")
-      == if replies[2] == "OK" { "OK 1\nbo add_to_10 1 0 0" } else { "OK 0" }
-  })
-}
-
-test "an answer that races its pupil's removal and return is never taken for a new item's" {
-  with_ann(() => {
-    total = total_of_ratings()
-    item = next_item("ann", 1)
-    (reply, _) = simulate(
-      only: [],
-      () => tasks.all(
-        () => send("tablet", "ANSWER ann 1 {item.answer}"),
-        () => {
-          for verb in ["REMOVE", "ENROLL"] { expect send("teacher", "{verb} ann") == "OK" }
-          expect send("teacher", "NEXT ann").starts_with("OK 2 ")
-        },
-      ),
-    )
-
-    expect send("teacher", "RATINGS ann") == "OK 1\noverall 2000 0 0"
-    change = if reply is "ERR missing" | "ERR stale" { 0 } else { first_points[item.kind] }
-    expect total_of_ratings() == total - change
   })
 }
