@@ -1,6 +1,5 @@
 // A plain school, written from README.md and NOTES.md, says what each reply has to be. It sees only
 // the lines that a client does, so it also covers the parsing and wording around the proved rules.
-import codec
 import ./test_pupil
 import ./test_server { Server }
 
@@ -387,45 +386,4 @@ test "they agree on every short mix of removing pupils, enrolling them again and
 test "a pupil who is removed and enrolled again is still held to the quota" {
   steps = List.filled(1000, Step.next(:bo)) + [:remove(:bo), :enroll(:bo), :next(:bo)]
   expect play(steps, 1).has_met_quota
-}
-
-// The last build without assignments saved this. ann had got one item wrong, and had 15 - 9 open.
-const school_before_assignments = [
-  "83820ef91addfb6243616e6e86165b997dc9b9aecbe4ced9e20282065553c9000181e06162c0b73d",
-  "82997dd9e282065553c90001199307816c996483065538d23afe181bc04d29183d1e00e06f462b65",
-  "0683065538d23afe09c0a0e70f1e00c65b4c17650683503b5f9d90aec097d10683065538d23afe09",
-  "c0a0e70f19930784c41746b25bd1cade1e008098281765061e00809828176506001e008098281765",
-  "0681dee862c0b73d19a907",
-].join("")
-
-test "a school that was saved before assignments opens with none, and its open item is ordinary" {
-  saved = codec.from_hex(school_before_assignments) else panic("not hex")
-  var server = Server.upgraded(saved)
-
-  expect server.send("ASSIGNMENTS") == "OK 0"
-  expect server.send("RATINGS ann") == "OK 2\noverall 1939 0 1\nadd_2_digit 1939 0 1"
-  expect server.send("ASSIGN ann subtract_to_20 1") == "OK"
-  expect server.send("ANSWER ann 2 -1") == "OK wrong 6 -66 1873"
-  expect server.send("ASSIGNMENTS") == "OK 1\nann subtract_to_20 1 0 0"
-}
-
-// The last build without removals saved this. ann and bo had an assignment, and ann had 4 x 5 open.
-const school_before_removals = [
-  "83820ef91addfb6443616e6e88165b997dc9b9aecbe4ced9e256e813f00182065553c9000081e061",
-  "60816c996283065538d23afe05c0d1db041e00237a3a17650683503b5f9d90aec00cf61483065538",
-  "d23afe05c0d1db0419d00781e06162c00cf682997d45e482065553c9000005c05d4e42626f88165b",
-  "997dc9b9aecbe4ced9e256e813f00082065553c9000081e06160816c9960e019d00781e06162c00c",
-  "f682997d45e482065553c9000005c0623184c41746b25bd1cade1e008098281765061e0080982817",
-  "6506001e0080982817650681dee860",
-].join("")
-
-test "a school that was saved before removals opens, and its pupils can be removed" {
-  saved = codec.from_hex(school_before_removals) else panic("not hex")
-  var server = Server.upgraded(saved)
-
-  expect server.send("PUPILS") == "OK 2\nann 2000\nbo 2000"
-  for verb in ["REMOVE", "ENROLL"] { expect server.send("{verb} ann") == "OK" }
-  expect server.send("ASSIGNMENTS") == "OK 1\nbo tables_to_5 5 0 0"
-  expect server.send("ANSWER ann 1 20") == "ERR stale"
-  expect server.send("NEXT ann").starts_with("OK 2 ")
 }

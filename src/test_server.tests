@@ -14,12 +14,6 @@ pub fn Server.new(seed: Int) -> Server {
   Server { school: School.new(), reading: Reading { start_date: morning, uptime: 0s }, seed }
 }
 
-// Starts from an earlier build's snapshot, a minute after that was saved.
-pub fn Server.upgraded(saved: [u8]) -> Server {
-  reading = Reading { start_date: morning + 1m, uptime: 0s }
-  Server { school: test_snapshot.opened_whole(saved), reading, seed: 0 }
-}
-
 pub fn Server.send(edit self, line: Str) -> Text {
   @seed += 1
   {

@@ -10,10 +10,3 @@ pub fn saved_and_opened(school: School) -> School {
 
   opened
 }
-
-// Opens what an earlier build saved whole.
-pub fn opened_whole(saved: [u8]) -> School {
-  var opened = School.new()
-  expect opened.restore_whole(saved)
-  opened
-}

@@ -8,11 +8,12 @@ import ../test_pupil { SeenItem }
 pub const teacher_token = "teacher-0123456789abcdef"
 pub const tablet_token = "tablet-0123456789abcdef"
 
-pub fn with_server(scene: fn()) { with_files([], scene) }
+pub fn with_server(scene: fn()) { with_files([], autostart: true, scene) }
 
-pub fn with_files(files: [(Str, [u8])], scene: fn()) {
+pub fn with_files(files: [(Str, [u8])], autostart: Bool, scene: fn()) {
   scenarios.run(
     main.main,
+    autostart: autostart,
     settings: [
       "--listen",
       "127.0.0.1:8090",
