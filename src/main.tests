@@ -41,6 +41,15 @@ test "each data folder holds a school of its own" {
   })
 }
 
+test "a second server on the same data folder exits, and the first carries on" {
+  with_ann(() => {
+    _ = do_item("ann", known: [])
+    report = send("teacher", "RATINGS ann")
+    expect scenarios.run_command("--listen 127.0.0.1:8091 --data data").exit_code == 3
+    expect send("teacher", "RATINGS ann") == report
+  })
+}
+
 test "every report is the same after a restart, from a snapshot or from the log" {
   with_ann(() => {
     for _ in 0..5 { _ = do_item("ann", known: []) }

@@ -62,6 +62,16 @@ test "a tablet can't set, remove or see assignments, or learn from them whether 
   })
 }
 
+test "a tablet's malformed request is bad, even if it would be denied" {
+  with_ann(() => {
+    for request in ["ASSIGN ann fractions 5", "RATINGS Ann", "PUPILS ann"] {
+      expect send("tablet", request) == "ERR bad"
+    }
+
+    expect send("tablet", "ASSIGN ann add_to_10 5") == "ERR denied"
+  })
+}
+
 test "a token is never logged or saved" {
   with_server(() => {
     since = checkpoint()

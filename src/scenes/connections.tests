@@ -17,6 +17,14 @@ test "a line that isn't a request closes the connection, and the lines after it 
   })
 }
 
+test "spaces and tabs around a request's words don't change its reply" {
+  with_ann(() => {
+    _ = do_item("ann", known: [])
+    plain = send("teacher", "RATINGS ann")
+    expect plain.starts_with("OK 2\n") and send("teacher", "  RATINGS\tann ") == plain
+  })
+}
+
 test "a teacher's line may have 2,048 bytes and a tablet's 256, not counting LF or CR LF" {
   with_ann(() => {
     (connection, request, reply, limit) =

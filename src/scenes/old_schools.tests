@@ -1,6 +1,6 @@
 // Schools that earlier builds saved still open.
 import server/scenarios { checkpoint, move_clock, start }
-import ./scene { connect, do_item, every_type, next_item, restart, send, with_files }
+import ./scene { ask_for_items, connect, do_item, every_type, next_item, restart, send, with_files }
 
 with scenarios
 
@@ -83,5 +83,26 @@ test "where an earlier build's ratings were spoiled, a beginner soon gets an ite
     expect send("teacher", "ENROLL ann") == "OK"
     known: List<Text> = ["add_to_10", "subtract_to_10"]
     expect List.filled_by(4, _ => do_item("ann", known)).any(kind => known.has(kind))
+  })
+}
+
+// The first build that saved rows saved this one. ann had got 11 items right. bo had been sent all
+// 45 items of add_to_10, four minutes before this date, and had then been removed.
+const school_in_rows = embed "../old_schools/in_rows/"
+const four_minutes_later = Moment.from_seconds(1_799_348_429)
+
+test "a school that was saved in rows keeps its steps, and a removed pupil's windows and numbers" {
+  with_old_school(school_in_rows, four_minutes_later, () => {
+    expect_reports_as_saved(["ann"])
+    _ = do_item("ann", every_type())
+    for item in ask_for_items("ann", 10) {
+      expect item.kind is "tables_to_5" | "add_carrying" | "subtract_borrowing"
+    }
+
+    for request in ["ENROLL bo", "ASSIGN bo add_to_10 5"] {
+      expect send("teacher", request) == "OK"
+    }
+
+    expect next_item("bo", 46).kind is "add_to_20" | "subtract_to_20" | "add_2_digit"
   })
 }

@@ -3,8 +3,8 @@ import tasks
 import server/scenarios
 import ../test_pupil { SeenItem }
 import ./scene {
-  ask_for_items, do_item, every_type, next_item, reconnect, restart, send, sign_in_tablet, with_ann,
-  with_full_school,
+  answer, ask_for_items, do_item, every_type, next_item, reconnect, restart, send, sign_in_tablet,
+  with_ann, with_full_school,
 }
 
 with scenarios
@@ -58,6 +58,46 @@ test "a class of beginners reaches the last step, once it gets everything right"
     for name in class {
       expect do_item(name, known) is "short_division" | "long_multiplication"
     }
+  })
+}
+
+// Runs a scene in which eve has got 84 items right, been removed and enrolled again, and been sent
+// 30 more that she didn't answer. The scene is given those.
+fn with_eve_back(scene: fn([SeenItem])) {
+  with_full_school(() => {
+    known = every_type()
+    for _ in 0..84 { _ = do_item("eve", known) }
+    for verb in ["REMOVE", "ENROLL"] { expect send("teacher", "{verb} eve") == "OK" }
+    scene(ask_for_items("eve", 30))
+  })
+}
+
+test "a pupil who comes back is at the starting step, and dropped items don't move it" {
+  set_time_limit(120s)
+  with_eve_back(items => {
+    expect items.map(item => item.number) == List.filled_by(30, index => 85 + index)
+    expect items.all(item => item.kind is "add_to_20" | "subtract_to_20" | "add_2_digit")
+    expect send("teacher", "RATINGS eve") == "OK 1\noverall 2000 0 0"
+  })
+}
+
+test "a wrong answer to an item whose assignment was removed doesn't break a run of three" {
+  set_time_limit(120s)
+  with_eve_back(_ => {
+    for number in [115, 116] { _ = answer("eve", next_item("eve", number), is_right: true) }
+    expect send("teacher", "ASSIGN eve tables_to_12 1") == "OK"
+    withdrawn = next_item("eve", 117)
+    expect withdrawn.kind == "tables_to_12"
+    expect send("teacher", "UNASSIGN eve tables_to_12") == "OK"
+    expect send("tablet", "ANSWER eve 117 -1").starts_with("OK wrong {withdrawn.answer} 0 ")
+
+    for number in 118..128 { _ = answer("eve", next_item("eve", number), is_right: true) }
+    for item in ask_for_items("eve", 10) {
+      expect item.kind is "tables_to_5" | "add_carrying" | "subtract_borrowing"
+    }
+
+    expect send("teacher", "RATINGS eve").lines()[1].ends_with(" 12 0")
+    expect test_pupil.ratings(send("teacher", "WEAKEST eve")).keys() == ["tables_to_12"]
   })
 }
 
