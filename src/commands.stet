@@ -5,6 +5,7 @@ import bytes { Bytes }
 import ./assignments { Count }
 import ./items { Kind }
 import ./refusal { Refusal }
+import ./reply { Reply }
 import ./school { Name, School }
 import ./school_clock { Reading }
 
@@ -32,8 +33,7 @@ pub spec fn Command.is_for(self, pupil: Name) -> Bool {
 // These are refused while there's still some memory left, which keeps room for reports.
 pub fn may_grow(command: Command) -> Bool { command is not :stop(_) }
 
-// Returns the reply.
-pub fn run(edit school: School, command: Command) -> Text fails Refusal {
+pub fn run(edit school: School, command: Command) -> Reply fails Refusal {
   // Every change comes through here, so no command can get around School's rules.
   claim school.keeps_windows(old school) and school.reopens_no_item(old school)
   claim every name: Name {
@@ -56,36 +56,36 @@ pub fn run(edit school: School, command: Command) -> Text fails Refusal {
   match command {
     :enroll(name) => {
       school.enroll(name)
-      "OK"
+      Reply.ok()
     }
     :next(name, reading, seed) => {
       served = school.serve(name, reading, seed)
-      "OK {served.number} {served.item.kind.name} {served.item.question}"
+      Reply.line("OK {served.number} {served.item.kind.name} {served.item.question}")
     }
     :answer(name, number, given) => {
       mark = school.answer(name, number, given)
       verdict = if mark.is_right { "right" } else { "wrong" }
-      "OK {verdict} {mark.item.answer} {mark.change} {mark.rating}"
+      Reply.line("OK {verdict} {mark.item.answer} {mark.change} {mark.rating}")
     }
     :reset(name) => {
       school.reset(name)
-      "OK"
+      Reply.ok()
     }
     :remove(name) => {
       school.remove(name)
-      "OK"
+      Reply.ok()
     }
     :assign(names, kind, count) => {
       school.assign(names, kind, count)
-      "OK"
+      Reply.ok()
     }
     :unassign(name, kind) => {
       school.unassign(name, kind)
-      "OK"
+      Reply.ok()
     }
     :stop(reading) => {
       school.stop(reading)
-      "OK"
+      Reply.ok()
     }
   }
 }

@@ -13,6 +13,7 @@ import ./access
 import ./commands { Command }
 import ./privacy
 import ./queries
+import ./reply { Reply }
 import ./school { School }
 import ./school_clock { Stopwatch }
 import ./talk { Engine }
@@ -44,7 +45,7 @@ fn serve(address: net.Address, tokens: access.Tokens) {
 
 // If this can't be saved, the next start times the stop from the last item, as after a crash.
 fn record_stop(stopwatch: Stopwatch) {
-  claim before state_machine.execute<School, Command, queries.Lookup, Text>(_, command) {
+  claim before state_machine.execute<School, Command, queries.Lookup, Reply>(_, command) {
     command is :stop(_)
   }
 

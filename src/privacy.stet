@@ -4,6 +4,7 @@ import ./commands { Command }
 import ./pupil { Pupil }
 import ./queries { Query }
 import ./refusal { Refusal }
+import ./reply { Reply }
 import ./school { Name, School }
 
 // Two schools give a tablet the same reply or refusal, however their other pupils differ, and
@@ -16,7 +17,7 @@ pub fn keeps_reports_from_tablets(edit one: School, edit other: School, command:
     and differ_only_in_reports(one.pupils.get(name), other.pupils.get(name))
   claim result
 
-  reply(edit one, command) == reply(edit other, command)
+  response_to_command(edit one, command) == response_to_command(edit other, command)
 }
 
 spec fn differ_only_in_reports(one: Pupil?, other: Pupil?) -> Bool {
@@ -32,9 +33,9 @@ spec fn differ_only_in_reports(one: Pupil?, other: Pupil?) -> Bool {
     and a.assignments.unfinished_kinds() == b.assignments.unfinished_kinds()
 }
 
-type Reply = answered(Text) | refused(Refusal)
+type Response = answered(Reply) | refused(Refusal)
 
-fn reply(edit school: School, command: Command) -> Reply {
+fn response_to_command(edit school: School, command: Command) -> Response {
   :answered(commands.run(edit school, command) catch refusal { return :refused(refusal) })
 }
 

@@ -6,6 +6,7 @@ import ./items { Kind }
 import ./pupil { Pupil }
 import ./ratings { Rating, Tally }
 import ./refusal { Refusal }
+import ./reply { Reply }
 import ./school { Name, School }
 
 pub type Query =
@@ -19,18 +20,13 @@ pub type Query =
 // A query, and the bytes of memory that have been set aside for its reply.
 pub data Lookup { query: Query, room: Size }
 
-pub type Outcome =
-  | reply(Text)  // It has its last line's end, so that it can be sent without being copied again.
-  | needs_room(Size)
+pub type Outcome = reply(Reply) | needs_room(Size)
 
 // Running out of memory here would end the server, so a reply is only built if there's room for it.
 pub fn run_if_room(school: School, lookup: Lookup) -> Outcome {
   needed = room_needed(school, lookup.query)
   if needed > lookup.room { return :needs_room(needed) }
-
-  var reply = run(school, lookup.query)
-  reply.add("\n")
-  :reply(reply)
+  :reply(run(school, lookup.query))
 }
 
 // A listing of the whole school needs room for a short text for each pupil, to sort them, and for
@@ -54,34 +50,34 @@ fn max_assignments_size(school: School) -> u32 {
   size
 }
 
-pub fn run(school: School, query: Query) -> Text {
+pub fn run(school: School, query: Query) -> Reply {
   match query {
-    :pupils => listing(school.pupils.map((name, pupil) => "{name} {pupil.rating}").sorted())
-    :kinds => listing(Kind.all.map(kind => kind_line(school, kind)))
+    :pupils => Reply.listing(school.pupils.map((name, pupil) => "{name} {pupil.rating}").sorted())
+    :kinds => Reply.listing(Kind.all.map(kind => kind_line(school, kind)))
     :ratings(name) => {
       pupil = school.pupils.get(name) else return Refusal.missing.reply()
       overall = rating_line("overall", pupil.rating, pupil.tally)
-      listing([overall] + pupil.skills.kinds().map(kind => skill_line(pupil, kind)))
+      Reply.listing([overall] + pupil.skills.kinds().map(kind => skill_line(pupil, kind)))
     }
     :weakest(name) => {
       pupil = school.pupils.get(name) else return Refusal.missing.reply()
-      listing(pupil.skills.weakest(school.kinds).map(kind => skill_line(pupil, kind)))
+      Reply.listing(pupil.skills.weakest(school.kinds).map(kind => skill_line(pupil, kind)))
     }
     :assignments(name) => {
       pupil = school.pupils.get(name) else return Refusal.missing.reply()
-      listing(assignment_lines(name, pupil))
+      Reply.listing(assignment_lines(name, pupil))
     }
     :all_assignments => all_assignments(school)
   }
 }
 
 // This can be megabytes long, so it's written straight into a text that has room for it.
-fn all_assignments(school: School) -> Text {
-  var reply = "OK {school.pupils.map((_, pupil) => i128(pupil.assignments.by_kind.size)).sum()}"
-  reply.reserve(max_assignments_size(school))
+fn all_assignments(school: School) -> Reply {
+  line_count = school.pupils.map((_, pupil) => i128(pupil.assignments.by_kind.size)).sum()
+  var reply = Reply.begin_listing(line_count, capacity: max_assignments_size(school))
   for name in school.pupils.keys().sorted() {
     pupil = school.pupils.get(name) else panic("the name is one of the keys")
-    for line in assignment_lines(name, pupil) { reply.add("\n{line}") }
+    for line in assignment_lines(name, pupil) { reply.add_line(line) }
   }
 
   reply
@@ -104,11 +100,4 @@ fn assignment_lines(name: Str, pupil: Pupil) -> List<Text> {
   pupil.assignments.by_kind.map((kind, assignment) => {
     "{name} {kind.name} {assignment.count} {assignment.tally.right} {assignment.tally.wrong}"
   })
-}
-
-fn listing(lines: [Text]) -> Text {
-  var reply = "OK {lines.size}"
-  for line in lines { reply.add("\n{line}") }
-
-  reply
 }

@@ -16,6 +16,7 @@ test "the listing of all assignments fits the room that's set aside for it" {
     else panic("no room was asked for")
   header = "OK 1\n"
   line = "{name} short_multiplication 100 50 50\n"
-  expect run_if_room(school, Lookup { query: :all_assignments, room }) == :reply(header + line)
+  expect run_if_room(school, Lookup { query: :all_assignments, room }) is :reply(reply)
+    and reply.text == header + line
   expect line.size <= max_assignments_size(school) - max_assignments_size(School.new())
 }

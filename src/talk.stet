@@ -9,10 +9,11 @@ import ./commands { Command }
 import ./protocol
 import ./queries { Lookup, Outcome, Query }
 import ./refusal { Refusal }
+import ./reply { Reply }
 import ./school { School }
 import ./school_clock { Stopwatch }
 
-pub shared port Engine = state_machine.Machine<School, Command, Lookup, Text, Refusal, Outcome>
+pub shared port Engine = state_machine.Machine<School, Command, Lookup, Reply, Refusal, Outcome>
 
 const max_tablet_line_size = 256
 const max_teacher_line_size = 2048  // An ASSIGN may name a whole class.
@@ -24,41 +25,35 @@ pub const options: listener.Options = listener.Options {
   shutdown_timeout: 4s,
 }
 
-// The memory that was set aside for a report stays so until the report has been sent.
-type Reply { text: Text, _held: runtime.Reservation? = none }
-
-fn Reply.line(text: Str) -> Reply { Reply { text: "{text}\n" } }
-
 pub fn handle_connection(
   edit connection: listener.Connection,
   tokens: access.Tokens,
   stopwatch: Stopwatch,
 ) {
   // No request is run before a sign-in, or with any role but the one that it gave.
-  claim before respond(role, _, _) { last access.sign_in returned given and given == role }
+  claim before respond(_, role, _, _) { last access.sign_in returned given and given == role }
 
   first_line = read_request(edit connection, access.max_sign_in_size)
   role = access.sign_in(connection.socket, first_line, tokens)
-    else return connection.send("{Refusal.token.reply()}\n")
+    else return connection.send(Refusal.token.reply().text)
   connection.idle_timeout = signed_in_idle_timeout
-  connection.send("OK\n")
+  connection.send(Reply.ok().text)
 
   max_size = if role is :teacher { max_teacher_line_size } else { max_tablet_line_size }
   loop {
     line = read_request(edit connection, max_size)
-    reply = respond(role, line, stopwatch) catch e {
+    respond(edit connection, role, line, stopwatch) catch e {
       match e {
         // The client may be speaking another protocol, so its later lines mustn't be run.
-        Refusal(:unknown) => return connection.send("{Refusal.unknown.reply()}\n")
-        Refusal(reason) => Reply.line(reason.reply())
+        Refusal(:unknown) => return connection.send(Refusal.unknown.reply().text)
+        Refusal(reason) => connection.send(reason.reply().text)
         error.Error(failure) => {
           Log.line("can't complete a request: {failure}")
-          return connection.send("ERR down\n")
+          return connection.send(Refusal.down.reply().text)
         }
+        listener.EndReason(reason) => fail reason
       }
     }
-
-    connection.send(reply.text)
   }
 }
 
@@ -67,9 +62,10 @@ fn read_request(edit connection: listener.Connection, max_size: Int) -> List<u8>
   connection.read_line(max_size)
 }
 
-fn respond(role: Role, line: [u8], stopwatch: Stopwatch) -> Reply {
+// Runs a request and sends its reply, or fails with a refusal for the caller to send.
+fn respond(edit connection: listener.Connection, role: Role, line: [u8], stopwatch: Stopwatch) {
   // A tablet can only ask for items and answer them.
-  claim before state_machine.execute<School, Command, Lookup, Text>(_, command) {
+  claim before state_machine.execute<School, Command, Lookup, Reply>(_, command) {
     role is :teacher or command is :next(_, _, _) | :answer(_, _, _)
   }
 
@@ -78,19 +74,22 @@ fn respond(role: Role, line: [u8], stopwatch: Stopwatch) -> Reply {
   request = protocol.parse(line, stopwatch.reading(), Random.below(Int.max_value()))
   if not role.may_send(request) { fail Refusal.denied }
   match request {
-    :command(command) => Reply.line(state_machine.execute(Engine, command))
-    :query(query) => report(query)
+    :command(command) => connection.send(state_machine.execute(Engine, command).text)
+    :query(query) => send_report(edit connection, query)
   }
 }
 
 // Only the engine knows how large a report is, and only a connection can set memory aside for it.
-fn report(query: Query) -> Reply {
+// That memory is held until the report has been sent.
+fn send_report(edit connection: listener.Connection, query: Query) {
   var room: Size = 0, held: runtime.Reservation? = none
   loop {
     match take state_machine.look_up(Engine, Lookup { query, room }) {
-      :reply(text) => return Reply { text, _held: held }
+      :reply(reply) => return connection.send(reply.text)
       :needs_room(bytes) => {
         room = bytes
+
+        // The school may have grown since the last try, whose room mustn't count against this one.
         held = none
         held = runtime.reserve(room) else fail error.other("there's no memory for a report")
       }
@@ -100,8 +99,8 @@ fn report(query: Query) -> Reply {
 
 pub fn send_goodbye(socket: net.Conn, reason: listener.EndReason) {
   match reason {
-    :full => _ = Net.write(socket, "ERR busy\n")
-    :too_long => _ = Net.write(socket, "ERR too_long\n")
+    :full => _ = Net.write(socket, Refusal.busy.reply().text)
+    :too_long => _ = Net.write(socket, Refusal.too_long.reply().text)
     :draining | :idle | :stopped(_) | :closed | :aborted => {}
   }
 }

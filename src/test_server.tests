@@ -14,9 +14,10 @@ pub fn Server.new(seed: Int) -> Server {
   Server { school: School.new(), reading: Reading { start_date: morning, uptime: 0s }, seed }
 }
 
+// Returns the reply without its last line's end.
 pub fn Server.send(edit self, line: Str) -> Text {
   @seed += 1
-  {
+  reply = {
     match protocol.parse(line.bytes, @reading, @seed) {
       :command(command) => commands.run(edit @school, command)
       :query(query) => queries.run(@school, query)
@@ -24,6 +25,8 @@ pub fn Server.send(edit self, line: Str) -> Text {
   } catch refusal {
     refusal.reply()
   }
+
+  reply.text.strip_suffix("\n") else panic("a reply's last line has no end")
 }
 
 pub fn Server.pass_time(edit self, time: Duration) { @reading.uptime += time }
