@@ -40,9 +40,13 @@ fn response_to_command(edit school: School, command: Command) -> Response {
 }
 
 // Two schools with the same roll and types give the same reports, whoever was removed from either.
-pub fn keeps_leavers_from_reports(one: School, other: School, query: Query) -> Bool {
+pub fn keeps_leavers_from_reports(one: School, other: School, query: Query) -> Bool fails nothing {
   proved require identical(one.pupils, other.pupils) and identical(one.kinds, other.kinds)
   claim result
 
-  queries.run(one, query) == queries.run(other, query)
+  response_to_query(one, query) == response_to_query(other, query)
+}
+
+fn response_to_query(school: School, query: Query) -> Response {
+  :answered(queries.run(school, query) catch refusal { return :refused(refusal) })
 }

@@ -20,13 +20,14 @@ pub type Query =
 // A query, and the bytes of memory that have been set aside for its reply.
 pub data Lookup { query: Query, room: Size }
 
-pub type Outcome = reply(Reply) | needs_room(Size)
+// The engine doesn't let a query fail as a command can, so this carries a refusal back through it.
+pub type Outcome = reply(Reply) | refused(Refusal) | needs_room(Size)
 
 // Running out of memory here would end the server, so a reply is only built if there's room for it.
 pub fn run_if_room(school: School, lookup: Lookup) -> Outcome {
   needed = room_needed(school, lookup.query)
   if needed > lookup.room { return :needs_room(needed) }
-  :reply(run(school, lookup.query))
+  :reply(run(school, lookup.query) catch refusal { return :refused(refusal) })
 }
 
 // A listing of the whole school needs room for a short text for each pupil, to sort them, and for
@@ -50,21 +51,21 @@ fn max_assignments_size(school: School) -> u32 {
   size
 }
 
-pub fn run(school: School, query: Query) -> Reply {
+pub fn run(school: School, query: Query) -> Reply fails Refusal {
   match query {
     :pupils => Reply.listing(school.pupils.map((name, pupil) => "{name} {pupil.rating}").sorted())
     :kinds => Reply.listing(Kind.all.map(kind => kind_line(school, kind)))
     :ratings(name) => {
-      pupil = school.pupils.get(name) else return Refusal.missing.reply()
+      pupil = school.pupils.get(name) else fail Refusal.missing
       overall = rating_line("overall", pupil.rating, pupil.tally)
       Reply.listing([overall] + pupil.skills.kinds().map(kind => skill_line(pupil, kind)))
     }
     :weakest(name) => {
-      pupil = school.pupils.get(name) else return Refusal.missing.reply()
+      pupil = school.pupils.get(name) else fail Refusal.missing
       Reply.listing(pupil.skills.weakest(school.kinds).map(kind => skill_line(pupil, kind)))
     }
     :assignments(name) => {
-      pupil = school.pupils.get(name) else return Refusal.missing.reply()
+      pupil = school.pupils.get(name) else fail Refusal.missing
       Reply.listing(assignment_lines(name, pupil))
     }
     :all_assignments => all_assignments(school)

@@ -86,6 +86,7 @@ fn send_report(edit connection: listener.Connection, query: Query) {
   loop {
     match take state_machine.look_up(Engine, Lookup { query, room }) {
       :reply(reply) => return connection.send(reply.text)
+      :refused(refusal) => fail refusal
       :needs_room(bytes) => {
         room = bytes
 
