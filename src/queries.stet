@@ -1,13 +1,22 @@
-// The requests that only read, and the text of their replies.
+// The requests that only read, and the memory that their replies need. reports.stet words those.
 must only panic explicitly
 
-import ./history
-import ./items { Kind }
 import ./pupil { Pupil }
-import ./ratings { Rating, Tally }
 import ./refusal { Refusal }
 import ./reply { Reply }
+import ./reports
 import ./school { Name, School }
+
+// The bytes that each pupil takes in PUPILS. That covers their line while it's being sorted, in the
+// reply as that grows, and in the connection's copy of the reply.
+const room_per_listed_pupil = 256
+
+// The bytes that each name takes while ASSIGNMENTS sorts them.
+const room_per_sorted_name = 128
+
+// The most bytes in the first line of ASSIGNMENTS, and in each other line besides a pupil's name.
+const max_header_size = 32
+const max_line_size_without_name = 32
 
 pub type Query =
   | pupils
@@ -30,75 +39,42 @@ pub fn run_if_room(school: School, lookup: Lookup) -> Outcome {
   :reply(run(school, lookup.query) catch refusal { return :refused(refusal) })
 }
 
-// A listing of the whole school needs room for a short text for each pupil, to sort them, and for
-// both the reply and the connection's copy of it. The other reports have 18 lines at most.
+pub fn run(school: School, query: Query) -> Reply fails Refusal {
+  match query {
+    :pupils => reports.pupils(school)
+    :kinds => reports.kinds(school)
+    :ratings(name) => reports.ratings_of(enrolled(school, name))
+    :weakest(name) => reports.weakest_of(enrolled(school, name), school)
+    :assignments(name) => reports.assignments_of(name, enrolled(school, name))
+    :all_assignments => reports.all_assignments(school, max_assignments_size(school))
+  }
+}
+
+fn enrolled(school: School, name: Name) -> read Pupil {
+  school.pupils.get(name) else fail Refusal.missing
+}
+
 fn room_needed(school: School, query: Query) -> Size {
   match query {
-    :pupils => 256 * school.pupils.size
-    :all_assignments => 128 * school.pupils.size + 2 * Int(max_assignments_size(school))
+    :pupils => room_per_listed_pupil * school.pupils.size
+
+    // The listing is held twice, as the reply and as the connection's copy of it.
+    :all_assignments =>
+      room_per_sorted_name * school.pupils.size + 2 * Int(max_assignments_size(school))
+
+    // These have 18 lines at most.
     :kinds | :ratings(_) | :weakest(_) | :assignments(_) => 0
   }
 }
 
-// The bytes in the listing of all assignments. Each line has at most 32 besides a pupil's name.
+// The most bytes in the listing of all assignments. The prover doesn't know the school's limits, so
+// this is a u32, which shows it that neither this sum nor the one in `room_needed` can overflow.
 fn max_assignments_size(school: School) -> u32 {
-  var size: u32 = 32
+  var size: u32 = max_header_size
   for name, pupil in school.pupils {
-    size = u32.of(size + (name.size + 32) * pupil.assignments.by_kind.size)
+    size = u32.of(size + (name.size + max_line_size_without_name) * pupil.assignments.by_kind.size)
       else panic("a full school's listing is about 10 MB")
   }
 
   size
-}
-
-pub fn run(school: School, query: Query) -> Reply fails Refusal {
-  match query {
-    :pupils => Reply.listing(school.pupils.map((name, pupil) => "{name} {pupil.rating}").sorted())
-    :kinds => Reply.listing(Kind.all.map(kind => kind_line(school, kind)))
-    :ratings(name) => {
-      pupil = school.pupils.get(name) else fail Refusal.missing
-      overall = rating_line("overall", pupil.rating, pupil.tally)
-      Reply.listing([overall] + pupil.skills.kinds().map(kind => skill_line(pupil, kind)))
-    }
-    :weakest(name) => {
-      pupil = school.pupils.get(name) else fail Refusal.missing
-      Reply.listing(pupil.skills.weakest(school.kinds).map(kind => skill_line(pupil, kind)))
-    }
-    :assignments(name) => {
-      pupil = school.pupils.get(name) else fail Refusal.missing
-      Reply.listing(assignment_lines(name, pupil))
-    }
-    :all_assignments => all_assignments(school)
-  }
-}
-
-// This can be megabytes long, so it's written straight into a text that has room for it.
-fn all_assignments(school: School) -> Reply {
-  line_count = school.pupils.map((_, pupil) => i128(pupil.assignments.by_kind.size)).sum()
-  var reply = Reply.begin_listing(line_count, capacity: max_assignments_size(school))
-  for name in school.pupils.keys().sorted() {
-    pupil = school.pupils.get(name) else panic("the name is one of the keys")
-    for line in assignment_lines(name, pupil) { reply.add_line(line) }
-  }
-
-  reply
-}
-
-fn kind_line(school: School, kind: Kind) -> Text {
-  "{kind.name} {school.kinds.of(kind)} {history.cooldown(kind).seconds()}"
-}
-
-fn skill_line(pupil: Pupil, kind: Kind) -> Text {
-  skill = pupil.skills.by_kind.get(kind) else panic("only answered types are reported")
-  rating_line(kind.name, skill.rating, skill.tally)
-}
-
-fn rating_line(label: Str, rating: Rating, tally: Tally) -> Text {
-  "{label} {rating} {tally.right} {tally.wrong}"
-}
-
-fn assignment_lines(name: Str, pupil: Pupil) -> List<Text> {
-  pupil.assignments.by_kind.map((kind, assignment) => {
-    "{name} {kind.name} {assignment.count} {assignment.tally.right} {assignment.tally.wrong}"
-  })
 }
