@@ -4,9 +4,10 @@ must only panic explicitly
 import bytes { Bytes }
 import ./assignments { Count }
 import ./items { Kind }
+import ./pupil_name { Name }
 import ./refusal { Refusal }
 import ./reply { Reply }
-import ./school { Name, School }
+import ./school { School }
 import ./school_clock { Reading }
 
 pub type Command =

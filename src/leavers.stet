@@ -5,7 +5,7 @@ must only panic explicitly
 import bytes { Bytes }
 import ./history { History }
 import ./pupil { Pupil }
-import ./school { Name }
+import ./pupil_name { Name }
 
 pub type Leaver {
   pub readonly history: History,

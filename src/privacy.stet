@@ -5,7 +5,7 @@ import ./pupil { Pupil }
 import ./queries { Query }
 import ./refusal { Refusal }
 import ./reply { Reply }
-import ./school { Name, School }
+import ./school { School }
 
 // Two schools give a tablet the same reply or refusal, however their other pupils differ, and
 // whatever this pupil's ratings in each type are. Of their assignments, it matters only which are

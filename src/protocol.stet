@@ -2,9 +2,9 @@
 import ./assignments { Count }
 import ./commands { Command }
 import ./items { Kind }
+import ./pupil_name { Name }
 import ./queries { Query }
 import ./refusal { Refusal }
-import ./school { Name }
 import ./school_clock { Reading }
 
 pub type Request = command(Command) | query(Query)

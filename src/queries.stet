@@ -2,10 +2,11 @@
 must only panic explicitly
 
 import ./pupil { Pupil }
+import ./pupil_name { Name }
 import ./refusal { Refusal }
 import ./reply { Reply }
 import ./reports
-import ./school { Name, School }
+import ./school { School }
 
 // The bytes that each pupil takes in PUPILS. That covers their line while it's being sorted, in the
 // reply as that grows, and in the connection's copy of the reply.

@@ -8,17 +8,12 @@ import ./history { History }
 import ./items { Kind }
 import ./leavers { Leaver, Leavers }
 import ./pupil { Mark, Pupil, Served }
+import ./pupil_name { Name }
 import ./ratings { KindRatings }
 import ./refusal { Refusal }
 import ./school_clock { Reading, SchoolClock }
 
 const max_pupils = 10_000
-
-pub type Name = Text where is_name(it)
-
-fn is_name(text: Str) -> Bool {
-  1 <= text.size <= 32 and text.bytes.all(c => c is 'a'..='z' | '0'..='9' | '-' | '_' | '.')
-}
 
 pub type School {
   pub readonly pupils: Map<Name, Pupil> = Map(),

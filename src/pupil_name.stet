@@ -1,0 +1,8 @@
+// The name that a pupil is enrolled under.
+must only panic explicitly
+
+pub type Name = Text where is_name(it)
+
+fn is_name(text: Str) -> Bool {
+  1 <= text.size <= 32 and text.bytes.all(c => c is 'a'..='z' | '0'..='9' | '-' | '_' | '.')
+}
