@@ -13,8 +13,9 @@ import ./access
 import ./commands { Command }
 import ./privacy
 import ./queries
+import ./refusal { Refusal }
 import ./reply { Reply }
-import ./school { School }
+import ./school { SavedSchool }
 import ./school_clock { Stopwatch }
 import ./talk { Engine }
 
@@ -45,7 +46,7 @@ fn serve(address: net.Address, tokens: access.Tokens) {
 
 // If this can't be saved, the next start times the stop from the last item, as after a crash.
 fn record_stop(stopwatch: Stopwatch) {
-  claim before state_machine.execute<School, Command, queries.Lookup, Reply>(_, command) {
+  claim before state_machine.execute<SavedSchool, Command, queries.Lookup, Reply>(_, command) {
     command is :stop(_)
   }
 
@@ -57,6 +58,15 @@ fn record_stop(stopwatch: Stopwatch) {
   }
 }
 
+fn run_command(edit saved: SavedSchool, command: Command) -> Reply fails Refusal {
+  // The engine lets no other code edit its school. So only the engine restores that, as it loads
+  // the data folder at a start, or loads it again to undo commands that it couldn't keep.
+  claim never uses SavedSchool.restore
+  claim never uses SavedSchool.restore_whole
+
+  commands.run(edit saved.school, command)
+}
+
 fn main() {
   system.private_file_modes()  // so that this machine's other users can't read what it saves
   options = cli.read<Options>("drills")
@@ -66,10 +76,10 @@ fn main() {
     state_machine.run(
       Engine,
       folder,
-      School.new,
+      SavedSchool.new,
       config: state_machine.Config<Command> { may_grow: commands.may_grow },
-      execute: commands.run,
-      look_up: queries.run_if_room,
+      execute: run_command,
+      look_up: (saved, lookup) => queries.run_if_room(saved.school, lookup),
       serve: () => serve(options.listen, tokens),
     )
   }

@@ -1,7 +1,8 @@
-// All that the server saves, and the ways in which it can change.
+// All that the server saves, and the ways in which it can change. school_terms.stet defines the
+// terms that its claims use, and school_snapshot.stet saves and loads it.
 must only panic explicitly
 
-part school_terms
+part school_snapshot, school_terms
 
 import bytes { Bytes }
 import server/state_machine
@@ -23,74 +24,20 @@ pub type School {
   pub readonly clock: SchoolClock = SchoolClock.new(),
   pub readonly leavers: Leavers = Leavers.new(),
 }
-  // These also bind any method that's added later. The two that restore only run at a start.
-  claim every method except [restore, restore_whole] {
-    @keeps_windows(old self) and @reopens_no_item(old self)
-  }
-  claim every method except [serve, stop, restore, restore_whole] { @clock == old @clock }
-  claim every method except [answer, restore, restore_whole] { identical(@kinds, old @kinds) }
-  claim every method except [enroll, remove, restore, restore_whole] { @keeps_roll(old self) }
-  claim every method except [answer, reset, remove, restore, restore_whole] {
+  // These also bind any method that's added later.
+  claim every method { @keeps_windows(old self) and @reopens_no_item(old self) }
+  claim every method except [serve, stop] { @clock == old @clock }
+  claim every method except [answer] { identical(@kinds, old @kinds) }
+  claim every method except [enroll, remove] { @keeps_roll(old self) }
+  claim every method except [answer, reset, remove] {
     @keeps_pupils_ratings(old self) and @keeps_steps(old self)
   }
-  claim every method except [answer, reset, remove, assign, unassign, restore, restore_whole] {
+  claim every method except [answer, reset, remove, assign, unassign] {
     @keeps_assignments(old self)
   }
-  claim every method except [serve, answer, reset, remove, unassign, restore, restore_whole] {
-    @keeps_open_items(old self)
-  }
-  claim every method except [answer, restore, restore_whole] { @credits_no_work(old self) }
-  claim every method except [reset, remove, unassign, restore, restore_whole] {
-    @loses_no_work(old self)
-  }
-
-// A snapshot is written a row at a time, since a full school has no room for a copy of itself.
-pub type Row =
-  | common(kinds: KindRatings, clock: SchoolClock)
-  | pupil(name: Name, pupil: Pupil)
-  | leaver(name: Name, leaver: Leaver)
-
-pub Row is Bytes
-
-pub School is state_machine.InRows {
-  Row = Row
-
-  fn each_row(self, save: fn(take Row)) {
-    save(:common(@kinds, @clock))
-    for name, pupil in @pupils { save(:pupil(name, pupil)) }
-    for name, leaver in @leavers.by_name { save(:leaver(name, leaver)) }
-  }
-
-  fn restore(edit self, row: Row) {
-    match row {
-      :common(kinds, clock) => {
-        @kinds = kinds
-        @clock = clock
-      }
-      :pupil(name, pupil) => @pupils[name] = pupil.regrown()
-      :leaver(name, leaver) => @leavers.restore(name, leaver)
-    }
-  }
-
-  fn restore_whole(edit self, saved: [u8]) -> Bool {
-    whole = bytes.try_decode<WholeSchool>(saved) else return false
-    @restore(:common(whole.kinds, whole.clock))
-    for name, pupil in take whole.pupils { @restore(:pupil(name, pupil.placed(@kinds))) }
-    for name, leaver in whole.leavers.by_name { @restore(:leaver(name, leaver)) }
-
-    true
-  }
-}
-
-// The snapshot that earlier builds wrote. Its pupils have no steps.
-data WholeSchool {
-  pupils: Map<Name, Pupil> = Map(),
-  kinds: KindRatings = KindRatings.new(),
-  clock: SchoolClock = SchoolClock.new(),
-  leavers: Leavers = Leavers.new(),
-}
-
-WholeSchool is Bytes
+  claim every method except [serve, answer, reset, remove, unassign] { @keeps_open_items(old self) }
+  claim every method except [answer] { @credits_no_work(old self) }
+  claim every method except [reset, remove, unassign] { @loses_no_work(old self) }
 
 pub fn School.new() -> School {
   claim result.pupils.is_empty()

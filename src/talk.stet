@@ -10,10 +10,11 @@ import ./protocol
 import ./queries { Lookup, Outcome, Query }
 import ./refusal { Refusal }
 import ./reply { Reply }
-import ./school { School }
+import ./school { SavedSchool }
 import ./school_clock { Stopwatch }
 
-pub shared port Engine = state_machine.Machine<School, Command, Lookup, Reply, Refusal, Outcome>
+pub shared port Engine =
+  state_machine.Machine<SavedSchool, Command, Lookup, Reply, Refusal, Outcome>
 
 const max_tablet_line_size = 256
 const max_teacher_line_size = 2048  // An ASSIGN may name a whole class.
@@ -65,7 +66,7 @@ fn read_request(edit connection: listener.Connection, max_size: Int) -> List<u8>
 // Runs a request and sends its reply, or fails with a refusal for the caller to send.
 fn respond(edit connection: listener.Connection, role: Role, line: [u8], stopwatch: Stopwatch) {
   // A tablet can only ask for items and answer them.
-  claim before state_machine.execute<School, Command, Lookup, Reply>(_, command) {
+  claim before state_machine.execute<SavedSchool, Command, Lookup, Reply>(_, command) {
     role is :teacher or command is :next(_, _, _) | :answer(_, _, _)
   }
 
