@@ -2,7 +2,7 @@
 import fake_net
 import random
 import system { FakeDisk, FakeEnv }
-import test_peers { Client, Step, with_peers }
+import test_peers { Client, with_peers }
 import server/fakes { FakeSignal }
 import ./items { Kind }
 import ./main
@@ -60,7 +60,10 @@ fn Learner.hear(edit self, name: Str, reply: Str, at_ms: Int, edit rng: random.R
 }
 
 fn client(name: Str, after_ms: Int, lines: Str) -> Client {
-  Client { name, steps: [Step { after_ms, action: :dial(8090) }, test_peers.send(0, lines)] }
+  Client {
+    name,
+    steps: [test_peers.Step { after_ms, action: :dial(8090) }, test_peers.send(0, lines)],
+  }
 }
 
 test "in one lesson each pupil finds their level, and no point is made or lost" {
@@ -80,7 +83,7 @@ test "in one lesson each pupil finds their level, and no point is made or lost" 
     [],
     clients,
     (event, received) => {
-      var steps = List<Step>()
+      var steps = List<test_peers.Step>()
       while test_peers.read_line(edit received) is some(line) {
         reply = line.utf8_lossy()
         if event.peer == "after" and reply != "OK" { report.add("{reply}\n") }
@@ -117,7 +120,7 @@ test "a tablet that finds the server full is told so, and takes no other's place
     [],
     clients,
     (event, received) => {
-      var steps = List<Step>()
+      var steps = List<test_peers.Step>()
       while test_peers.read_line(edit received) is some(line) {
         reply = line.utf8_lossy()
         heard.get_or_insert(event.peer, []).push(reply)

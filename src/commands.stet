@@ -31,7 +31,9 @@ pub spec fn Command.is_for(self, pupil: Name) -> Bool {
   }
 }
 
-// These are refused while there's still some memory left, which keeps room for reports.
+// Says whether the engine refuses this command once memory is short, which keeps room for reports.
+// That goes for every client's command, even one that would free memory. Only a stop is let
+// through.
 pub fn may_grow(command: Command) -> Bool { command is not :stop(_) }
 
 pub fn run(edit school: School, command: Command) -> Reply fails Refusal {

@@ -25,13 +25,13 @@ pub Step is Bytes
 pub fn Step.new() -> Step { Step {} }
 
 // The step of a pupil who was saved before there were steps.
-pub fn Step.closest(pupil: Rating, kinds: KindRatings) -> Step {
+pub fn Step.closest(rating: Rating, kinds: KindRatings) -> Step {
   claim result.streak == 0 and every other in Kind.all {
-    gap = distance(other, pupil, kinds) - distance(result.kind, pupil, kinds)
+    gap = distance(other, rating, kinds) - distance(result.kind, rating, kinds)
     gap > 0 or (gap == 0 and Int(result.kind) <= Int(other))
   }
 
-  kind = Kind.all.min_by(kind => misfit(pupil, kinds.of(kind))) else panic("there are types")
+  kind = Kind.all.min_by(kind => misfit(rating, kinds.of(kind))) else panic("there are types")
   Step { kind }
 }
 
@@ -57,31 +57,36 @@ pub fn Step.record(edit self, is_right: Bool) {
   }
 }
 
-// Returns the types that suit a pupil. There's always one, however far off their ratings are.
-pub fn suitable_kinds(step: Kind, pupil: Rating, kinds: KindRatings) -> List<Kind> {
+// Returns the types that suit a pupil with this step and rating. There's always one, however far
+// off the ratings are.
+pub fn suitable_kinds(step_kind: Kind, rating: Rating, kinds: KindRatings) -> List<Kind> {
   claim result.size > 0
-  claim every kind: Kind { result.has(kind) == suits(kind, step, pupil, kinds) }
+  claim every kind: Kind { result.has(kind) == suits(kind, step_kind, rating, kinds) }
 
-  near = Kind.all.filter(kind => (Int(kind) - Int(step)).abs() <= 1)
-  best = near.map(kind => misfit(pupil, kinds.of(kind))).min() else panic("the step is near itself")
-  prove every kind: Kind { near.has(kind) == is_near(kind, step) }
+  near = Kind.all.filter(kind => (Int(kind) - Int(step_kind)).abs() <= 1)
+  best =
+    near.map(kind => misfit(rating, kinds.of(kind))).min() else panic("the step is near itself")
+  prove every kind: Kind { near.has(kind) == is_near(kind, step_kind) }
   prove every kind: Kind {
-    if suits(kind, step, pupil, kinds) { distance(kind, pupil, kinds) <= best + 150 }
+    if suits(kind, step_kind, rating, kinds) { distance(kind, rating, kinds) <= best + 150 }
   }
 
-  near.filter(kind => misfit(pupil, kinds.of(kind)) <= best + tolerance)
+  near.filter(kind => misfit(rating, kinds.of(kind)) <= best + tolerance)
 }
 
-fn misfit(pupil: Rating, kind: Rating) -> Int { (pupil - ideal_lead - kind).abs() }
+fn misfit(rating: Rating, kind_rating: Rating) -> Int { (rating - ideal_lead - kind_rating).abs() }
 
-pub spec fn suits(kind: Kind, step: Kind, pupil: Int, kinds: KindRatings) -> Bool {
-  is_near(kind, step) and every other in Kind.all {
-    not is_near(other, step) or distance(kind, pupil, kinds) <= distance(other, pupil, kinds) + 150
+pub spec fn suits(kind: Kind, step_kind: Kind, rating: Int, kinds: KindRatings) -> Bool {
+  is_near(kind, step_kind) and every other in Kind.all {
+    not is_near(other, step_kind)
+      or distance(kind, rating, kinds) <= distance(other, rating, kinds) + 150
   }
 }
 
-spec fn is_near(kind: Kind, step: Kind) -> Bool { Int(step) - 1 <= Int(kind) <= Int(step) + 1 }
+spec fn is_near(kind: Kind, step_kind: Kind) -> Bool {
+  Int(step_kind) - 1 <= Int(kind) <= Int(step_kind) + 1
+}
 
-spec fn distance(kind: Kind, pupil: Int, kinds: KindRatings) -> Int {
-  (pupil - 200 - kinds.of(kind)).abs()
+spec fn distance(kind: Kind, rating: Int, kinds: KindRatings) -> Int {
+  (rating - 200 - kinds.of(kind)).abs()
 }

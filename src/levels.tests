@@ -1,5 +1,5 @@
-fn suitable(step: Kind, pupil: Rating) -> List<Kind> {
-  suitable_kinds(step, pupil, KindRatings.new())
+fn suitable(step_kind: Kind, rating: Rating) -> List<Kind> {
+  suitable_kinds(step_kind, rating, KindRatings.new())
 }
 
 expect suitable(:subtract_to_20, 2000) == [:add_to_20, :subtract_to_20, :add_2_digit]
@@ -16,8 +16,8 @@ expect Step.closest(2051, KindRatings.new()).kind == :add_2_digit
 test "a type that has proved hard goes to stronger pupils" {
   var kinds = KindRatings.new()
   for _ in 0..30 {
-    var pupil: Rating = 2600
-    _ = kinds.trade(:add_to_20, edit pupil, false, 24)
+    var rating: Rating = 2600
+    _ = kinds.trade(:add_to_20, edit rating, false, 24)
   }
 
   expect not suitable_kinds(:subtract_to_20, 2000, kinds).has(:add_to_20)

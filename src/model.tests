@@ -232,7 +232,7 @@ type Who = ann | bo | cy  // cy isn't enrolled at first.
 
 type Group = List<Who> where it.size <= 3
 
-type Step =
+type Action =
   | enroll(Who)
   | reset(Who)
   | remove(Who)
@@ -244,9 +244,9 @@ type Step =
   | pass_time(seconds: u16)
   | restart(after_minutes: u16)
 
-// Takes a step in both schools.
-fn PlainSchool.take_step(edit self, edit server: Server, step: Step) {
-  match step {
+// Takes an action in both schools.
+fn PlainSchool.act(edit self, edit server: Server, action: Action) {
+  match action {
     :enroll(who) => expect server.send("ENROLL {who.name}") == @enroll(who.name)
     :reset(who) => expect server.send("RESET {who.name}") == @reset(who.name)
     :remove(who) => expect server.send("REMOVE {who.name}") == @remove(who.name)
@@ -265,8 +265,8 @@ fn PlainSchool.take_step(edit self, edit server: Server, step: Step) {
       expect server.send("ANSWER {who.name} {number} {given}") == @answer(who.name, number, given)
     }
     :practice(who, count, wrong_in_four) => for turn in 0..Int(count) {
-      @take_step(edit server, :next(who))
-      @take_step(edit server, :answer(who, false, turn % 4 >= wrong_in_four % 5))
+      @act(edit server, :next(who))
+      @act(edit server, :answer(who, false, turn % 4 >= wrong_in_four % 5))
     }
     :pass_time(seconds) => {
       @now += 1s * seconds
@@ -279,22 +279,24 @@ fn PlainSchool.take_step(edit self, edit server: Server, step: Step) {
   }
 }
 
-fn play(steps: [Step], seed: Int) -> PlainSchool {
+fn play(actions: [Action], seed: Int) -> PlainSchool {
   var server = Server.new(seed), plain = PlainSchool {}
-  for step in [Step.enroll(:bo), :enroll(:ann)] + steps {
-    plain.take_step(edit server, step)
+  for action in [Action.enroll(:bo), :enroll(:ann)] + actions {
+    plain.act(edit server, action)
     plain.check_reports(edit server)
   }
 
   plain
 }
 
-type Steps = List<Step> where it.size <= 16
+type Actions = List<Action> where it.size <= 16
 
-test "every reply agrees with a plain school's" (steps: Steps, seed: u32) { _ = play(steps, seed) }
+test "every reply agrees with a plain school's" (actions: Actions, seed: u32) {
+  _ = play(actions, seed)
+}
 
 test "over two long days, they agree on every type, on waiting and on the quota" {
-  day: List<Step> = [
+  day: List<Action> = [
     :practice(:ann, 250, 0),
     :practice(:ann, 16, 4),
     :practice(:bo, 250, 4),
@@ -304,7 +306,7 @@ test "over two long days, they agree on every type, on waiting and on the quota"
     :practice(:bo, 250, 1),
     :restart(10),
   ]
-    + List.filled(5, Step.practice(:ann, 250, 0))
+    + List.filled(5, Action.practice(:ann, 250, 0))
     + [:reset(:bo), :restart(24 * 60)]
 
   plain = play(day + day, 1)
@@ -314,11 +316,11 @@ test "over two long days, they agree on every type, on waiting and on the quota"
   )
 }
 
-// Steps that are drawn freely seldom meet in one type, so these keep to two: one that suits a new
+// Actions that are drawn freely seldom meet in one type, so these keep to two: one that suits a new
 // pupil, and one that doesn't. Every run of four is tried, from an open item that's assigned.
 test "they agree on every short mix of setting, removing and doing assignments" {
   set_time_limit(120s)
-  choices: List<Step> = [
+  choices: List<Action> = [
     :assign([:ann], :add_to_20, 1),
     :assign([:bo, :ann], :short_division, 2),
     :unassign(:ann, :add_to_20),
@@ -328,13 +330,13 @@ test "they agree on every short mix of setting, removing and doing assignments" 
     :reset(:ann),
   ]
 
-  opening: List<Step> = [:assign([:ann], :add_to_20, 1), :next(:ann)]
+  opening: List<Action> = [:assign([:ann], :add_to_20, 1), :next(:ann)]
   mix = List.filled_by(4, _ => each(choices))
   _ = play(opening + mix + [:restart(0), :answer(:ann, false, false), :practice(:ann, 4, 2)], 1)
 }
 
 test "they agree when assigned types run out, come back and meet the quota" {
-  steps: List<Step> = [
+  actions: List<Action> = [
     :assign([:ann, :bo], :add_to_10, 100),
     :assign([:ann], :tables_to_5, 50),
     :practice(:ann, 100, 1),
@@ -345,16 +347,16 @@ test "they agree when assigned types run out, come back and meet the quota" {
     :restart(5),
     :practice(:ann, 20, 1),
   ]
-  drill: List<Step> = [:assign([:bo], :long_multiplication, 100), :practice(:bo, 100, 2)]
+  drill: List<Action> = [:assign([:bo], :long_multiplication, 100), :practice(:bo, 100, 2)]
 
-  plain = play(steps + List.filled(11, drill).join([]), 1)
+  plain = play(actions + List.filled(11, drill).join([]), 1)
   expect plain.pupils["ann"].unfinished().is_empty()
   expect plain.has_met_quota and not plain.pupils["bo"].unfinished().is_empty()
 }
 
 test "an assigned item stays open, and still counts, after its pupil is told to wait" {
-  steps = [Step.assign([:bo], :short_division, 1)] + List.filled(1001, Step.next(:bo))
-  plain = play(steps + [:answer(:bo, false, true)], 1)
+  actions = [Action.assign([:bo], :short_division, 1)] + List.filled(1001, Action.next(:bo))
+  plain = play(actions + [:answer(:bo, false, true)], 1)
   expect plain.has_met_quota
   expect plain.pupils["bo"].assignment_lines("bo") == ["bo short_division 1 1 0"]
 }
@@ -362,7 +364,7 @@ test "an assigned item stays open, and still counts, after its pupil is told to 
 // ann has had every item of an assigned type, and has an item open, and bo has had a few.
 test "they agree on every short mix of removing pupils, enrolling them again and passing time" {
   set_time_limit(120s)
-  choices: List<Step> = [
+  choices: List<Action> = [
     :remove(:ann),
     :remove(:bo),
     :enroll(:ann),
@@ -372,18 +374,18 @@ test "they agree on every short mix of removing pupils, enrolling them again and
     :restart(5),
   ]
 
-  opening: List<Step> = [
+  opening: List<Action> = [
     :assign([:ann, :bo], :add_to_10, 100),
     :practice(:bo, 2, 1),
     :practice(:ann, 44, 1),
     :next(:ann),
   ]
   mix = List.filled_by(4, _ => each(choices))
-  ending: List<Step> = [:enroll(:ann), :assign([:ann], :add_to_10, 5), :practice(:ann, 3, 1)]
+  ending: List<Action> = [:enroll(:ann), :assign([:ann], :add_to_10, 5), :practice(:ann, 3, 1)]
   _ = play(opening + mix + ending, 1)
 }
 
 test "a pupil who is removed and enrolled again is still held to the quota" {
-  steps = List.filled(1000, Step.next(:bo)) + [:remove(:bo), :enroll(:bo), :next(:bo)]
-  expect play(steps, 1).has_met_quota
+  actions = List.filled(1000, Action.next(:bo)) + [:remove(:bo), :enroll(:bo), :next(:bo)]
+  expect play(actions, 1).has_met_quota
 }

@@ -49,6 +49,8 @@ pub fn Pupil.afresh(take history: History, served_count: Size) -> Pupil {
   Pupil { history, served_count }
 }
 
+// Use this on a pupil who was read back, so that their next item doesn't double their history's
+// memory. `History.regrown` says why it would.
 pub fn Pupil.regrown(self) -> Pupil { Pupil { ..self, history: @history.regrown() } }
 
 // Gives a step to a pupil who was saved before there were steps.
@@ -100,7 +102,7 @@ pub spec fn Pupil.was_assigned(self, earlier: Pupil, kind: Kind, count: Int) -> 
   @assignments.has_added(earlier.assignments, kind, count)
     and not @is_working_on(kind)
     and @purpose == earlier.purpose
-    and @keeps_items_and_ratings(earlier)
+    and @keeps_items_ratings_and_step(earlier)
 }
 
 // The assignment is gone, and an open item that was served for it is withdrawn.
@@ -108,10 +110,10 @@ pub spec fn Pupil.was_unassigned(self, earlier: Pupil, kind: Kind) -> Bool {
   not @assignments.by_kind.has(kind)
     and @assignments.keeps_others(earlier.assignments, kind)
     and @purpose == (if earlier.is_working_on(kind) { :withdrawn } else { earlier.purpose })
-    and @keeps_items_and_ratings(earlier)
+    and @keeps_items_ratings_and_step(earlier)
 }
 
-spec fn Pupil.keeps_items_and_ratings(self, earlier: Pupil) -> Bool {
+spec fn Pupil.keeps_items_ratings_and_step(self, earlier: Pupil) -> Bool {
   @open_item == earlier.open_item
     and @served_count == earlier.served_count
     and identical(@history, earlier.history)
@@ -167,67 +169,67 @@ pub fn Pupil.serve(edit self, kinds: KindRatings, now: Moment, seed: Int) -> Ser
 // Tries the assigned types in turn, and then those that suit the pupil, in a random order. It isn't
 // given the whole pupil, so that the choice can't depend on what's only for teachers.
 fn choose_item(
-  edit served: History,
+  edit history: History,
   assigned: [Kind],
-  step: Kind,
+  step_kind: Kind,
   rating: Rating,
   kinds: KindRatings,
   now: Moment,
   seed: Int,
 ) -> (Item, Purpose)? {
-  claim served.remembers(old served, now)
+  claim history.remembers(old history, now)
   claim if result is some((item, purpose)) {
-    served.has_served(old served, item, now) and match purpose {
-      :assigned => (old served).is_first_free(item.kind, assigned, now)
-      :ordinary => levels.suits(item.kind, step, rating, kinds)
+    history.has_served(old history, item, now) and match purpose {
+      :assigned => (old history).is_first_free(item.kind, assigned, now)
+      :ordinary => levels.suits(item.kind, step_kind, rating, kinds)
       :withdrawn => false
     }
   }
 
   claim if result is not some((_, :assigned)) {
-    every kind in assigned { (old served).has_none_free(kind, now) }
+    every kind in assigned { (old history).has_none_free(kind, now) }
   }
 
   claim if result is none {
     every kind: Kind {
-      not levels.suits(kind, step, rating, kinds) or (old served).has_none_free(kind, now)
+      not levels.suits(kind, step_kind, rating, kinds) or (old history).has_none_free(kind, now)
     }
   }
 
   var rng = random.new(seed)
-  if serve_first(edit served, assigned, now, edit rng) is some(item) { return (item, :assigned) }
+  if serve_first(edit history, assigned, now, edit rng) is some(item) { return (item, :assigned) }
 
-  var suitable = levels.suitable_kinds(step, rating, kinds)
+  var suitable = levels.suitable_kinds(step_kind, rating, kinds)
   rng.shuffle(edit suitable)
-  (try serve_first(edit served, suitable, now, edit rng), :ordinary)
+  (try serve_first(edit history, suitable, now, edit rng), :ordinary)
 }
 
 // Serves from the first of these types that has a free item.
 fn serve_first(
-  edit served: History,
+  edit history: History,
   candidates: [Kind],
   now: Moment,
   edit rng: random.Rng,
 ) -> Item? {
-  claim served.remembers(old served, now)
+  claim history.remembers(old history, now)
   claim if result is some(item) {
-    served.has_served(old served, item, now)
-      and (old served).is_first_free(item.kind, candidates, now)
+    history.has_served(old history, item, now)
+      and (old history).is_first_free(item.kind, candidates, now)
   }
 
   claim if result is none {
-    every kind in candidates { (old served).has_none_free(kind, now) } and every other: Kind {
-      served.has_none_free(other, now) == (old served).has_none_free(other, now)
+    every kind in candidates { (old history).has_none_free(kind, now) } and every other: Kind {
+      history.has_none_free(other, now) == (old history).has_none_free(other, now)
     }
   }
 
   for at, kind in candidates {
-    invariant every tried in candidates[..at] { (old served).has_none_free(tried, now) }
+    invariant every tried in candidates[..at] { (old history).has_none_free(tried, now) }
     invariant every other: Kind {
-      served.has_none_free(other, now) == (old served).has_none_free(other, now)
+      history.has_none_free(other, now) == (old history).has_none_free(other, now)
     }
 
-    if served.serve(kind, now, edit rng) is some(item) { return item }
+    if history.serve(kind, now, edit rng) is some(item) { return item }
   }
 
   none

@@ -8,8 +8,8 @@ const max_rating = 4000
 
 pub type Rating = Int where 0 <= it <= max_rating
 
-// Points are only ever traded, so pupils' ratings stay near this on average, and the types' ratings
-// settle around them. It's in the middle of the range to leave them room on both sides.
+// This is in the middle of the range, to leave room on both sides. Nothing holds ratings near it,
+// and the types' can drift a long way as pupils improve, come and go.
 pub const first_pupil_rating: Rating = 2000
 
 // A first guess at a type's difficulty, which answers then correct.

@@ -63,15 +63,15 @@ type Action =
   | pass_time(seconds: u8)
   | restart
 
-type Step { is_ann: Bool, action: Action }
+type Turn { is_ann: Bool, action: Action }
 
-test "whatever pupils and teachers do, no item comes back early" (steps: List<Step>) {
+test "whatever pupils and teachers do, no item comes back early" (turns: List<Turn>) {
   var school = School.new(), uptime = 0s, seed = 0, last_served = Map<(Text, Text), Duration>()
   for name in ["ann", "bo"] { school.enroll(name) }
 
-  for step in steps {
-    name = if step.is_ann { "ann" } else { "bo" }
-    match step.action {
+  for turn in turns {
+    name = if turn.is_ann { "ann" } else { "bo" }
+    match turn.action {
       :practice(count, is_right) => for _ in 0..count % 32 {
         seed += 1
         served = school.serve(name, Reading { start_date: morning, uptime }, seed) catch :wait {

@@ -50,7 +50,7 @@ fn check_that_reports_get_replies(school: Limited, pupil_count: Int) {
 }
 
 // The pupils take turns at this many items each, until the memory is full.
-fn check_full_school(memory: Str, pupil_count: Int, items: Int) {
+fn check_full_memory(memory: Str, pupil_count: Int, items: Int) {
   driver.with_limited_school(memory, school => {
     var server = school.start()
     driver.enroll_with_work(school.port, pupil_count)
@@ -85,8 +85,8 @@ fn check_that_upsets_take_no_room() {
 }
 
 fn main() {
-  check_full_school("32M", pupil_count: 500, items: 50)
-  check_full_school("40M", pupil_count: 1000, items: 1000)
-  check_full_school("48M", pupil_count: 10_000, items: 30)
+  check_full_memory("32M", pupil_count: 500, items: 50)
+  check_full_memory("40M", pupil_count: 1000, items: 1000)
+  check_full_memory("48M", pupil_count: 10_000, items: 30)
   check_that_upsets_take_no_room()
 }
