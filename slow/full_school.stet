@@ -2,24 +2,13 @@
 // minutes:
 //
 //     stet build && PROGRAM=tmp/main PORT=7001 stet run slow/full_school.stet
-import ../test/driver { ask, check_that }
-
-const memory = "2G"
-const pupil_count = 10_000
+import ../test/driver { check_that }
+import ../test/large_school { with_school }
 
 fn main() {
-  driver.with_limited_school(memory, school => {
-    server = school.start()
-    driver.enroll_with_work(school.port, pupil_count)
-    check_that(driver.serve_to_each(school.port, pupil_count, 1000), "every pupil is filled")
-    school.stop(server)
-
-    restarted = school.start()
-    check_that(ask(school.port, "PUPILS\n", 10_001)[0] == "OK 10000", "every pupil is listed")
-    check_that(
-      ask(school.port, "ASSIGNMENTS\n", 160_001)[0] == "OK 160000",
-      "every assignment is listed",
-    )
-    school.stop(restarted)
+  with_school("2G", pupil_count: 10_000, (edit school) => {
+    check_that(school.serve_to_each(1000), "every pupil is filled")
+    school.reopen(:shutdown)
+    school.check_that_every_assignment_is_listed()
   })
 }

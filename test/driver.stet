@@ -18,50 +18,64 @@ pub fn number(word: Str) -> Int { word.to_int() else panic("not a number") }
 // Names are as long as they can be, which makes the longest listing.
 pub fn pupil_name(index: Int) -> Text { "pupil-{index.zero_pad(26)}" }
 
-pub fn start_server(port: net.Port) -> exec.Child { start(port, [], "data", :inherit) }
+// `memory` is the server's limit, written as STET_MEMORY is.
+pub data Setup { port: net.Port, folder: Path, memory: Text? }
 
-fn start(port: net.Port, variables: [Text], folder: Path, log: exec.Stdio) -> exec.Child {
+pub fn Setup.data_folder(self) -> Path { "{@folder}/data" }
+
+fn Setup.log(self) -> Text {
+  "The server's log, with a memory limit of {@memory else "none"}:\n{io.read_text("{@folder}/log")}"
+}
+
+fn Setup.start(self) -> exec.Child {
   program = Env.get("PROGRAM") else panic("PROGRAM isn't set")
+  limit: List<Text> = if @memory is some(memory) { ["STET_MEMORY={memory}"] } else { [] }
   command = exec.any_program(
     "env",
-    variables + [
+    limit + [
       "TEACHER_TOKENS=jones:{teacher_token}",
       "TABLET_TOKENS=room:{tablet_token}",
       "{program}",
       "--listen",
-      "127.0.0.1:{port}",
+      "127.0.0.1:{@port}",
       "--data",
-      "{folder}",
+      "{@data_folder()}",
     ],
   )
-  :started(server) = exec.start(command, exec.Start { output: :pipe, error: log })
-    else panic("the server didn't start")
-  if Exec.stream(server, :output)?.next() is none { panic("the server didn't start") }
-  server
+  streams = exec.Start { output: :pipe, error: :file("{@folder}/log", :truncate) }
+  :started(process) = exec.start(command, streams) else panic("the server didn't start")
+  if Exec.stream(process, :output)?.next() is none { panic("the server didn't start\n{@log()}") }
+  process
 }
 
-// A school whose server has a limit on its memory, written as STET_MEMORY is.
-pub data Limited { port: net.Port, folder: Path, memory: Text }
+pub type Server { pub readonly setup: Setup, process: exec.Child }
 
-pub fn Limited.start(self) -> exec.Child {
-  start(@port, ["STET_MEMORY={@memory}"], "{@folder}/data", :file("{@folder}/log", :truncate))
-}
-
-pub fn Limited.stop(self, server: exec.Child) {
-  ending = exec.stop(server, :term, 60s)
-  log = io.read_text("{@folder}/log")
-  check_that(ending is :exited(0), "the server stops cleanly at {@memory}\n{log}")
-  check_that(not log.contains("can't record"), "the stop is recorded at {@memory}\n{log}")
-  check_that(not log.contains("couldn't save"), "a last snapshot is saved at {@memory}\n{log}")
-}
-
-pub fn with_limited_school(memory: Str, scene: fn(Limited) fails error.Error | io.Error) {
+// Runs a scene with a server that has started on a new data folder.
+pub fn with_server(memory: Text?, scene: fn(take Server) fails error.Error | io.Error) {
   port = settings.port("PORT") else panic("PORT isn't set")
   io.with_temp_folder(folder => {
-    scene(Limited { port, folder, memory }) catch e {
-      panic("{e}, at {memory}\n{io.read_text("{folder}/log")}")
-    }
+    setup = Setup { port, folder, memory }
+    scene(Server { setup, process: setup.start() }) catch e { panic("{e}\n{setup.log()}") }
   })
+}
+
+pub fn Server.shut_down(self) {
+  ending = exec.stop(@process, :term, 30s)
+  log = @setup.log()
+  check_that(ending is :exited(0), "the server stops cleanly\n{log}")
+  check_that(not log.contains("can't record"), "the stop is recorded\n{log}")
+  check_that(not log.contains("couldn't save"), "a last snapshot is saved\n{log}")
+}
+
+pub type Stop = shutdown | kill
+
+pub fn Server.restart(edit self, stop: Stop) {
+  match stop {
+    :shutdown => @shut_down()
+    :kill => _ = exec.stop(@process, :kill, 10s)
+  }
+
+  @process = @setup.start()
 }
 
 // Sends a teacher's requests on a new connection, and returns that many lines of replies, or fewer
@@ -106,27 +120,4 @@ pub fn assign_to_each(port: net.Port, count: Int, types: [Text]) {
     groups = names.chunks(61).map(group => group.join(","))
     types.flat_map(kind => groups.map(group => "ASSIGN {group} {kind} 100"))
   })
-}
-
-// Enrolls this many pupils, and assigns them every type, hardest first, so that the items that
-// they're served keep cooling down for a day.
-pub fn enroll_with_work(port: net.Port, count: Int) {
-  ask_for_each(port, count, "ENROLL")
-  assign_to_each(port, count, kinds(port).reversed())
-}
-
-// Asks for this many items for each of the first `count` pupils. Returns false if any request got
-// `ERR down`.
-pub fn serve_to_each(port: net.Port, count: Int, items: Int) -> Bool {
-  were_served = tasks.map_index(100, first => {
-    for index in first..count by 100 {
-      replies = ask(port, "NEXT {pupil_name(index)}\n".repeat(items), items)
-      if replies.last() == "ERR down" { return false }
-      check_that(replies.all(reply => reply.starts_with("OK ")), "every item is served")
-    }
-
-    true
-  })
-
-  not were_served.has(false)
 }

@@ -2,12 +2,10 @@
 // once. It then kills the server, and checks that it comes back as it was, and again after removing
 // every pupil. Tests of behavior and failures go in src/.
 import conns { Conns }
-import exec
 import file_details
 import io
 import net
-import settings
-import ./driver { ask, check_that, number, pupil_name, start_server, tablet_token }
+import ./driver { Server, ask, check_that, number, pupil_name, tablet_token }
 
 const pupil_count = 10_000
 const tablet_count = 300
@@ -86,10 +84,8 @@ fn is_private(path: Path) -> Bool {
   (details.mode & 0o077) == 0
 }
 
-fn main() {
-  port = settings.port("PORT") else panic("PORT isn't set")
-  server = start_server(port)
-
+fn check_server(take server: Server) {
+  port = server.setup.port
   driver.ask_for_each(port, pupil_count, "ENROLL")
   check_that(ask(port, "ENROLL one-more\n", 1) == ["ERR full"], "the school is full")
 
@@ -104,15 +100,13 @@ fn main() {
   check_that(all_ratings(port) == after, "assigned practice trades no points")
   check_assignments(port, kinds)
 
-  _ = exec.stop(server, :kill, 10s)
-  restarted = start_server(port)
+  server.restart(:kill)
   check_that(all_ratings(port) == after, "ratings survive a kill")
   check_assignments(port, kinds)
 
   types = ask(port, "TYPES\n", 17)
   driver.ask_for_each(port, pupil_count, "REMOVE")
-  _ = exec.stop(restarted, :kill, 10s)
-  emptied = start_server(port)
+  server.restart(:kill)
   check_that(ask(port, "PUPILS\nASSIGNMENTS\n", 2) == ["OK 0", "OK 0"], "removals survive a kill")
   check_that(ask(port, "TYPES\n", 17) == types, "the types keep their ratings")
 
@@ -121,11 +115,14 @@ fn main() {
     ask(port, "NEXT {pupil_name(0)}\n", 1)[0].starts_with("OK {2 * items_each + 1} "),
     "item numbers carry on",
   )
-  check_that(exec.stop(emptied, :term, 30s) is :exited(0), "the server stops cleanly")
+  server.shut_down()
 
-  saved = io.list_names("data")
+  folder = server.setup.data_folder()
+  saved = io.list_names(folder)
   check_that(
-    saved.size > 0 and is_private("data") and saved.all(name => is_private("data/{name}")),
+    saved.size > 0 and is_private(folder) and saved.all(name => is_private("{folder}/{name}")),
     "the machine's other users can't read what's saved",
   )
 }
+
+fn main() { driver.with_server(memory: none, check_server) }
